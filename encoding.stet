@@ -1,0 +1,97 @@
+// The bytes that stand for a value when it's hashed.
+//
+// A value is one tag byte and then its contents. Whatever holds several pieces writes each after
+// its length, so no piece can run into the next. Changing any of this changes every team's
+// fingerprints.
+
+// Keeps values of different sorts apart, such as the number 1 and the text "1".
+table Tag | byte: u8 {
+  text    | 't'
+  absent  | '-'
+  present | '+'
+  record  | 'r'
+}
+
+// Only this module can make one, so every value has a tag and well-formed contents.
+pub type Encoded { pub readonly bytes: List<u8> }
+
+Encoded is Ordered
+
+pub data Field { name: Text, value: Encoded }
+
+Field is Ordered
+
+pub fn text(value: Str) -> Encoded { tagged(:text, value) }
+
+pub fn absent() -> Encoded { tagged(:absent, []) }
+
+pub fn present(value: Encoded) -> Encoded { tagged(:present, value.bytes) }
+
+pub fn record(fields: [Field]) -> Encoded { tagged(:record, join_fields(fields.sorted())) }
+
+fn tagged(tag: Tag, contents: [u8]) -> Encoded { Encoded { bytes: concat([[tag.byte], contents]) } }
+
+fn join_fields(fields: [Field]) -> List<u8> {
+  claim result == joined(fields)
+
+  var bytes = List<u8>()
+  for field in fields {
+    put_with_length(edit bytes, field.name)
+    put_with_length(edit bytes, field.value.bytes)
+  }
+
+  bytes
+}
+
+fn put_with_length(edit bytes: List<u8>, piece: [u8]) {
+  claim bytes == old bytes + with_length(piece)
+
+  bytes.put_be64(u64(piece.size))
+  bytes.extend(piece)
+}
+
+spec fn with_length(piece: [u8]) -> [u8] { big_endian_bytes(piece.size, 8) + piece }
+
+spec fn joined(fields: [Field]) -> [u8] {
+  fields.flat_map(field => with_length(field.name) + with_length(field.value.bytes))
+}
+
+proof fn first_piece_is_known(a: [u8], after_a: [u8], b: [u8], after_b: [u8]) {
+  require a.size < 1 << 64, b.size < 1 << 64
+  require with_length(a) + after_a == with_length(b) + after_b
+  claim a == b and after_a == after_b
+}
+
+proof fn fields_are_known(a: [Field], b: [Field]) {
+  require joined(a) == joined(b)
+  claim a == b
+
+  if a.size > 0 and b.size > 0 {
+    after_a = joined(a[1..])
+    after_b = joined(b[1..])
+    first_piece_is_known(
+      a[0].name,
+      with_length(a[0].value.bytes) + after_a,
+      b[0].name,
+      with_length(b[0].value.bytes) + after_b,
+    )
+    first_piece_is_known(a[0].value.bytes, after_a, b[0].value.bytes, after_b)
+    fields_are_known(a[1..], b[1..])
+  }
+}
+
+pub proof fn field_order_is_ignored(a: [Field], b: [Field]) {
+  require is_permutation(a, b)
+  claim record(a) == record(b)
+
+  permutation_sorted(a.sorted(), b.sorted(), (x, y) => x < y)
+}
+
+pub proof fn same_bytes_mean_same_fields(a: [Field], b: [Field]) {
+  require record(a) == record(b)
+  claim is_permutation(a, b)
+
+  fields_are_known(a.sorted(), b.sorted())
+}
+
+pub proof fn absent_is_not_present(value: Encoded) { claim absent() != present(value) }
