@@ -29,6 +29,14 @@ pub fn present(value: Encoded) -> Encoded { tagged(:present, value.bytes) }
 
 pub fn record(fields: [Field]) -> Encoded { tagged(:record, join_fields(fields.sorted())) }
 
+// Returns the whole message that's hashed for an alert.
+pub fn alert(kind: Str, fields: Encoded) -> List<u8> {
+  var bytes = List<u8>()
+  put_with_length(edit bytes, kind)
+  bytes.extend(fields.bytes)
+  bytes
+}
+
 fn tagged(tag: Tag, contents: [u8]) -> Encoded { Encoded { bytes: concat([[tag.byte], contents]) } }
 
 fn join_fields(fields: [Field]) -> List<u8> {
@@ -95,3 +103,11 @@ pub proof fn same_bytes_mean_same_fields(a: [Field], b: [Field]) {
 }
 
 pub proof fn absent_is_not_present(value: Encoded) { claim absent() != present(value) }
+
+pub proof fn same_bytes_mean_same_alert(kind_a: Str, a: [Field], kind_b: Str, b: [Field]) {
+  require alert(kind_a, record(a)) == alert(kind_b, record(b))
+  claim kind_a == kind_b and is_permutation(a, b)
+
+  first_piece_is_known(kind_a, record(a).bytes, kind_b, record(b).bytes)
+  same_bytes_mean_same_fields(a, b)
+}

@@ -1,0 +1,64 @@
+// The rules about whole alerts, as a user of the package sees them.
+import fingerprint { Fingerprinted, TeamKey }
+
+const key = TeamKey.from_bytes([7; 16])
+
+data DiskFull { host: Text, mount: Text, note: Text? = none }
+data Reordered { note: Text?, mount: Text, host: Text }
+data Renamed { host: Text, path: Text, note: Text? = none }
+
+DiskFull is Fingerprinted { kind = "disk_full" }
+Reordered is Fingerprinted { kind = "disk_full" }
+Renamed is Fingerprinted { kind = "disk_full" }
+
+test "the order of the fields doesn't matter" (alert: DiskFull) {
+  reordered = Reordered { note: alert.note, mount: alert.mount, host: alert.host }
+  expect fingerprint.of(alert, key) == fingerprint.of(reordered, key)
+}
+
+test "the names of the fields matter" (host: Text, mount: Text) {
+  renamed = Renamed { host, path: mount }
+  expect fingerprint.of(DiskFull { host, mount }, key) != fingerprint.of(renamed, key)
+}
+
+test "every way to put a few short texts in the fields has its own fingerprint" {
+  texts: List<Text> = ["", "a", "b", "ab", "t", "-", "+t"]
+  notes = texts.map(text => some(text)) + [none]
+  var seen = Set<u64>()
+  for host in texts {
+    for mount in texts {
+      for note in notes {
+        seen.add(fingerprint.of(DiskFull { host, mount, note }, key))
+      }
+    }
+  }
+
+  expect seen.size == texts.size * texts.size * notes.size
+}
+
+test "an absent field differs from an empty one" (host: Text, mount: Text) {
+  absent = DiskFull { host, mount, note: none }
+  expect fingerprint.of(absent, key) != fingerprint.of(DiskFull { host, mount, note: "" }, key)
+}
+
+test "every byte of the key matters" {
+  var bytes: [u8; 16] = [7; 16]
+  bytes[each(0..16)] = 8
+  alert = DiskFull { host: "db1", mount: "/" }
+  expect fingerprint.of(alert, key) != fingerprint.of(alert, TeamKey.from_bytes(bytes))
+}
+
+data HostDown { host: Text }
+data ClockDrift { host: Text }
+data Stalled<Service> { host: Text }
+
+test "different types with the same fields aren't grouped" (host: Text) {
+  fingerprints = [
+    fingerprint.of(HostDown { host }, key),
+    fingerprint.of(ClockDrift { host }, key),
+    fingerprint.of(Stalled<HostDown> { host }, key),
+    fingerprint.of(Stalled<ClockDrift> { host }, key),
+  ]
+
+  expect Set.of(fingerprints).size == fingerprints.size
+}
