@@ -4,12 +4,19 @@
 // its length, so no piece can run into the next. Changing any of this changes every team's
 // fingerprints.
 
+const quiet_nan_bits: u64 = 0x7ff8_0000_0000_0000
+
 // Keeps values of different sorts apart, such as the number 1 and the text "1".
-table Tag | byte: u8 {
-  text    | 't'
-  absent  | '-'
-  present | '+'
-  record  | 'r'
+table Tag  | byte: u8 {
+  text     | 't'
+  number   | 'n'
+  float    | 'f'
+  boolean  | 'b'
+  duration | 'd'
+  moment   | 'm'
+  absent   | '-'
+  present  | '+'
+  record   | 'r'
 }
 
 // Only this module can make one, so every value has a tag and well-formed contents.
@@ -22,6 +29,23 @@ pub data Field { name: Text, value: Encoded }
 Field is Ordered
 
 pub fn text(value: Str) -> Encoded { tagged(:text, value) }
+
+// An integer is written in decimal, so that widening a field's type keeps its fingerprints.
+pub fn integer(value: i128) -> Encoded { tagged(:number, "{value}") }
+
+// The two zeros are one value, and so are all NaNs, whose bits differ between processors.
+pub fn float(value: F64) -> Encoded {
+  bits = if value.is_nan() { quiet_nan_bits } else if value == 0.0 { 0 } else { value.bits() }
+  tagged(:float, bits.be_bytes())
+}
+
+pub fn boolean(value: Bool) -> Encoded {
+  tagged(:boolean, if value { "1" } else { "0" })
+}
+
+pub fn duration(value: Duration) -> Encoded { tagged(:duration, "{value.micros()}") }
+
+pub fn moment(value: Moment) -> Encoded { tagged(:moment, "{value.micros()}") }
 
 pub fn absent() -> Encoded { tagged(:absent, []) }
 

@@ -36,6 +36,66 @@ Str is Fingerprinted {
   fn encoded(self) -> Encoded { encoding.text(self) }
 }
 
+Char is Fingerprinted {
+  fn encoded(self) -> Encoded { encoding.text("{self}") }
+}
+
+Bool is Fingerprinted {
+  fn encoded(self) -> Encoded { encoding.boolean(self) }
+}
+
+u8 is Fingerprinted {
+  fn encoded(self) -> Encoded { encoding.integer(self) }
+}
+
+u16 is Fingerprinted {
+  fn encoded(self) -> Encoded { encoding.integer(self) }
+}
+
+u32 is Fingerprinted {
+  fn encoded(self) -> Encoded { encoding.integer(self) }
+}
+
+u64 is Fingerprinted {
+  fn encoded(self) -> Encoded { encoding.integer(self) }
+}
+
+i8 is Fingerprinted {
+  fn encoded(self) -> Encoded { encoding.integer(self) }
+}
+
+i16 is Fingerprinted {
+  fn encoded(self) -> Encoded { encoding.integer(self) }
+}
+
+i32 is Fingerprinted {
+  fn encoded(self) -> Encoded { encoding.integer(self) }
+}
+
+Int is Fingerprinted {
+  fn encoded(self) -> Encoded { encoding.integer(self) }
+}
+
+i128 is Fingerprinted {
+  fn encoded(self) -> Encoded { encoding.integer(self) }
+}
+
+F32 is Fingerprinted {
+  fn encoded(self) -> Encoded { encoding.float(self) }
+}
+
+F64 is Fingerprinted {
+  fn encoded(self) -> Encoded { encoding.float(self) }
+}
+
+Duration is Fingerprinted {
+  fn encoded(self) -> Encoded { encoding.duration(self) }
+}
+
+Moment is Fingerprinted {
+  fn encoded(self) -> Encoded { encoding.moment(self) }
+}
+
 Optional<T: Fingerprinted> is Fingerprinted {
   fn encoded(self) -> Encoded {
     if self is some(value) { encoding.present(value.encoded()) } else { encoding.absent() }
