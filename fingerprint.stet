@@ -10,8 +10,16 @@ pub type TeamKey = team_key.TeamKey
 pub type InvalidKey = team_key.InvalidKey
 pub type Encoded = encoding.Encoded
 
-// An alert, or a value in one. A `data` record meets it if its fields do.
+// A volatile field changes on every firing, and is left out of the fingerprint.
+pub type Mark = volatile
+
+// An alert, or a value in one. A `data` record meets it if its fields do, and needs a line only to
+// mark fields or to give its kind:
+//
+//     DiskFull is Fingerprinted { fired_at as :volatile }
 pub trait Fingerprinted reads {
+  note Mark
+
   // Alerts of different kinds are never grouped. If it's none, the kind is the type's full name.
   const kind: Str? = none
 
@@ -106,6 +114,7 @@ every record of Fingerprinted is Fingerprinted {
   fn encoded(self) -> Encoded {
     var fields = List<Field>()
     for part in Self {
+      if part.note is :volatile { continue }
       fields.push(Field { name: part.name, value: self[part].encoded() })
     }
 
