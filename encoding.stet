@@ -17,6 +17,9 @@ table Tag  | byte: u8 {
   absent   | '-'
   present  | '+'
   record   | 'r'
+  list     | 'l'
+  set      | 's'
+  map      | 'k'
 }
 
 // Only this module can make one, so every value has a tag and well-formed contents.
@@ -53,6 +56,13 @@ pub fn present(value: Encoded) -> Encoded { tagged(:present, value.bytes) }
 
 pub fn record(fields: [Field]) -> Encoded { tagged(:record, join_fields(fields.sorted())) }
 
+pub fn list(items: [Encoded]) -> Encoded { tagged(:list, join_items(items)) }
+
+pub fn set(items: [Encoded]) -> Encoded { tagged(:set, join_items(items.sorted())) }
+
+// Each entry is a list of its key and its value.
+pub fn map(entries: [Encoded]) -> Encoded { tagged(:map, join_items(entries.sorted())) }
+
 // Returns the whole message that's hashed for an alert.
 pub fn alert(kind: Str, fields: Encoded) -> List<u8> {
   var bytes = List<u8>()
@@ -64,7 +74,7 @@ pub fn alert(kind: Str, fields: Encoded) -> List<u8> {
 fn tagged(tag: Tag, contents: [u8]) -> Encoded { Encoded { bytes: concat([[tag.byte], contents]) } }
 
 fn join_fields(fields: [Field]) -> List<u8> {
-  claim result == joined(fields)
+  claim result == joined_fields(fields)
 
   var bytes = List<u8>()
   for field in fields {
@@ -72,6 +82,14 @@ fn join_fields(fields: [Field]) -> List<u8> {
     put_with_length(edit bytes, field.value.bytes)
   }
 
+  bytes
+}
+
+fn join_items(items: [Encoded]) -> List<u8> {
+  claim result == joined_items(items)
+
+  var bytes = List<u8>()
+  for item in items { put_with_length(edit bytes, item.bytes) }
   bytes
 }
 
@@ -84,9 +102,11 @@ fn put_with_length(edit bytes: List<u8>, piece: [u8]) {
 
 spec fn with_length(piece: [u8]) -> [u8] { big_endian_bytes(piece.size, 8) + piece }
 
-spec fn joined(fields: [Field]) -> [u8] {
+spec fn joined_fields(fields: [Field]) -> [u8] {
   fields.flat_map(field => with_length(field.name) + with_length(field.value.bytes))
 }
+
+spec fn joined_items(items: [Encoded]) -> [u8] { items.flat_map(item => with_length(item.bytes)) }
 
 proof fn first_piece_is_known(a: [u8], after_a: [u8], b: [u8], after_b: [u8]) {
   require a.size < 1 << 64, b.size < 1 << 64
@@ -95,12 +115,12 @@ proof fn first_piece_is_known(a: [u8], after_a: [u8], b: [u8], after_b: [u8]) {
 }
 
 proof fn fields_are_known(a: [Field], b: [Field]) {
-  require joined(a) == joined(b)
+  require joined_fields(a) == joined_fields(b)
   claim a == b
 
   if a.size > 0 and b.size > 0 {
-    after_a = joined(a[1..])
-    after_b = joined(b[1..])
+    after_a = joined_fields(a[1..])
+    after_b = joined_fields(b[1..])
     first_piece_is_known(
       a[0].name,
       with_length(a[0].value.bytes) + after_a,
@@ -109,6 +129,16 @@ proof fn fields_are_known(a: [Field], b: [Field]) {
     )
     first_piece_is_known(a[0].value.bytes, after_a, b[0].value.bytes, after_b)
     fields_are_known(a[1..], b[1..])
+  }
+}
+
+proof fn items_are_known(a: [Encoded], b: [Encoded]) {
+  require joined_items(a) == joined_items(b)
+  claim a == b
+
+  if a.size > 0 and b.size > 0 {
+    first_piece_is_known(a[0].bytes, joined_items(a[1..]), b[0].bytes, joined_items(b[1..]))
+    items_are_known(a[1..], b[1..])
   }
 }
 
@@ -134,4 +164,21 @@ pub proof fn same_bytes_mean_same_alert(kind_a: Str, a: [Field], kind_b: Str, b:
 
   first_piece_is_known(kind_a, record(a).bytes, kind_b, record(b).bytes)
   same_bytes_mean_same_fields(a, b)
+}
+
+pub proof fn same_bytes_mean_same_list(a: [Encoded], b: [Encoded]) {
+  require list(a) == list(b)
+  claim a == b
+
+  items_are_known(a, b)
+}
+
+pub proof fn only_order_is_ignored_in_sets_and_maps(a: [Encoded], b: [Encoded]) {
+  claim (set(a) == set(b)) == is_permutation(a, b)
+  claim (map(a) == map(b)) == is_permutation(a, b)
+
+  if is_permutation(a, b) { permutation_sorted(a.sorted(), b.sorted(), (x, y) => x < y) }
+  if joined_items(a.sorted()) == joined_items(b.sorted()) {
+    items_are_known(a.sorted(), b.sorted())
+  }
 }

@@ -2,7 +2,7 @@
 
 pub module
 
-import type_parts { Optional }
+import type_parts { Array, Optional, Slice }
 import ./encoding { Field }
 import ./team_key
 
@@ -107,6 +107,32 @@ Moment is Fingerprinted {
 Optional<T: Fingerprinted> is Fingerprinted {
   fn encoded(self) -> Encoded {
     if self is some(value) { encoding.present(value.encoded()) } else { encoding.absent() }
+  }
+}
+
+Slice<T: Fingerprinted> is Fingerprinted {
+  fn encoded(self) -> Encoded { encoding.list(@map(item => item.encoded())) }
+}
+
+List<T: Fingerprinted> is Fingerprinted {
+  fn encoded(self) -> Encoded { encoding.list(@map(item => item.encoded())) }
+}
+
+Array<T: Fingerprinted, n> is Fingerprinted {
+  fn encoded(self) -> Encoded { encoding.list(@map(item => item.encoded())) }
+}
+
+Deque<T: Fingerprinted> is Fingerprinted {
+  fn encoded(self) -> Encoded { encoding.list(@map(item => item.encoded())) }
+}
+
+Set<T: Fingerprinted> is Fingerprinted {
+  fn encoded(self) -> Encoded { encoding.set(@map(item => item.encoded())) }
+}
+
+Map<K: Fingerprinted, V: Fingerprinted> is Fingerprinted {
+  fn encoded(self) -> Encoded {
+    encoding.map(@map((key, value) => encoding.list([key.encoded(), value.encoded()])))
   }
 }
 

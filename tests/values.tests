@@ -64,3 +64,51 @@ test "values of different sorts differ, however alike they look" {
 
 expect bytes_of(true) != bytes_of(false)
 expect bytes_of<Int?>(none) != bytes_of<Int?>(0)
+
+test "two lists of lists have the same bytes only if they're equal" (
+  a: List<List<u8>>,
+  b: List<List<u8>>,
+) {
+  expect (bytes_of(a) == bytes_of(b)) == (a == b)
+}
+
+expect bytes_of(["ab", "c"]) != bytes_of(["a", "bc"])
+expect bytes_of([1, 2]) != bytes_of([2, 1])
+expect bytes_of<List<Text>>([]) != bytes_of<List<Text>>([""])
+
+test "a list, an array, a slice and a Deque of the same items are the same" {
+  list: List<Int> = [1, 2]
+  var deque = Deque<Int>()
+  deque.push_back(2)
+  deque.push_front(1)
+  expect [bytes_of<[Int; 2]>([1, 2]), bytes_of<[Int]>(list[..]), bytes_of(deque)].all(
+    bytes => bytes == bytes_of(list)
+  )
+}
+
+test "two Sets have the same bytes only if they have the same items" (a: List<u8>, b: List<u8>) {
+  expect bytes_of(Set.of(a)) == bytes_of(Set.of(a.reversed()))
+  expect (bytes_of(Set.of(a)) == bytes_of(Set.of(b))) == (Set.of(a) == Set.of(b))
+}
+
+test "two Maps have the same bytes only if they have the same entries" (
+  a: Map<Text, u8>,
+  b: Map<Text, u8>,
+) {
+  reversed = Map.of(a.entry_list().reversed(), entry => (entry.key, entry.value))
+  expect bytes_of(a) == bytes_of(reversed)
+  expect (bytes_of(a) == bytes_of(b)) == (a == b)
+}
+
+test "a Map's values stay with their keys" {
+  labels = Map<Text, Text>.of_pairs([("env", "prod"), ("team", "db")])
+  swapped = Map<Text, Text>.of_pairs([("env", "db"), ("team", "prod")])
+  inverted = Map<Text, Text>.of_pairs([("prod", "env"), ("db", "team")])
+  expect bytes_of(labels) != bytes_of(swapped) and bytes_of(labels) != bytes_of(inverted)
+}
+
+test "an absent collection differs from an empty one" {
+  expect bytes_of<List<Int>?>(none) != bytes_of<List<Int>?>(List())
+  expect bytes_of<Set<Int>?>(none) != bytes_of<Set<Int>?>(Set())
+  expect bytes_of<Map<Int, Int>?>(none) != bytes_of<Map<Int, Int>?>(Map())
+}
