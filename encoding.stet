@@ -17,6 +17,7 @@ table Tag  | byte: u8 {
   absent   | '-'
   present  | '+'
   record   | 'r'
+  variant  | 'v'
   list     | 'l'
   set      | 's'
   map      | 'k'
@@ -55,6 +56,11 @@ pub fn absent() -> Encoded { tagged(:absent, []) }
 pub fn present(value: Encoded) -> Encoded { tagged(:present, value.bytes) }
 
 pub fn record(fields: [Field]) -> Encoded { tagged(:record, join_fields(fields.sorted())) }
+
+// A case goes by its name and not its position, so that a variant's cases can be reordered too.
+pub fn variant(case: Str, values: [Field]) -> Encoded {
+  tagged(:variant, join_fields([Field { name: case, value: record(values) }]))
+}
 
 pub fn list(items: [Encoded]) -> Encoded { tagged(:list, join_items(items)) }
 

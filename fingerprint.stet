@@ -2,7 +2,7 @@
 
 pub module
 
-import type_parts { Array, Optional, Slice }
+import type_parts { Array, Optional, Read, Refused, Slice }
 import ./encoding { Field }
 import ./team_key
 
@@ -141,9 +141,61 @@ every record of Fingerprinted is Fingerprinted {
     var fields = List<Field>()
     for part in Self {
       if part.note is :volatile { continue }
-      fields.push(Field { name: part.name, value: self[part].encoded() })
+      fields.push(Field { name: field_name(part.name, part.index), value: self[part].encoded() })
     }
 
     encoding.record(fields)
   }
+}
+
+every variant of Fingerprinted is Fingerprinted {
+  fn encoded(self) -> Encoded {
+    _ = has_no_marked_case<Self>
+    match self {
+      for case(values) => {
+        var fields = List<Field>()
+        for part in case {
+          fields.push(Field {
+            name: field_name(part.name, part.index),
+            value: values[part].encoded(),
+          })
+        }
+
+        encoding.variant(case.name, fields)
+      }
+    }
+  }
+}
+
+// A refined or distinct type, a Box or a Frozen is hashed as the value that it holds.
+every wrapper of Fingerprinted is Fingerprinted {
+  fn encoded(self) -> Encoded {
+    for part in Self { return self[part].encoded() }
+    panic("a wrapper has one part")
+  }
+}
+
+Read<T: Fingerprinted> is Fingerprinted {
+  fn encoded(self) -> Encoded { T.encoded(self) }
+}
+
+// The parts of a tuple have no names, nor do most of a case's, so they go by their positions.
+fn field_name(name: Str, index: Int) -> Text {
+  if name.is_empty() { "{index}" } else { name }
+}
+
+// A mark on a case would do nothing, while its author took the case to be left out.
+const has_no_marked_case<V: variant of Fingerprinted>: Bool = refuse_marked_cases<V>()
+
+fn refuse_marked_cases<V: variant of Fingerprinted>() -> Bool fails Refused {
+  for case in V {
+    if case.note is :volatile {
+      fail Refused {
+        message: "Only a record's field can be volatile, and `{case.name}` is a case.",
+        at: case.place,
+      }
+    }
+  }
+
+  true
 }

@@ -112,3 +112,45 @@ test "an absent collection differs from an empty one" {
   expect bytes_of<Set<Int>?>(none) != bytes_of<Set<Int>?>(Set())
   expect bytes_of<Map<Int, Int>?>(none) != bytes_of<Map<Int, Int>?>(Map())
 }
+
+type Cause = unknown | refused | exited(u8) | killed(u8) | timed_out(Text, Text)
+type ReorderedCause = killed(u8) | exited(u8) | refused | unknown
+
+test "two variants have the same bytes only if they're equal" (a: Cause, b: Cause) {
+  expect (bytes_of(a) == bytes_of(b)) == (a == b)
+}
+
+expect bytes_of(Cause.exited(9)) != bytes_of(Cause.killed(9))
+expect bytes_of(Cause.timed_out("a", "b")) != bytes_of(Cause.timed_out("b", "a"))
+
+test "the order of a variant's cases doesn't matter" {
+  expect bytes_of(Cause.unknown) == bytes_of(ReorderedCause.unknown)
+  expect bytes_of(Cause.exited(1)) == bytes_of(ReorderedCause.exited(1))
+}
+
+expect bytes_of((1, 2)) != bytes_of((2, 1))
+
+test "each level of an optional counts" {
+  levels: List<(Text?)?> = [none, some(none), some(some(""))]
+  expect Set.of(levels.map(level => bytes_of(level))).size == 3
+}
+
+type Percent = Int where 0 <= it <= 100
+type HostName = distinct Text
+data Borrower { value: read List<Int> }
+
+Borrower is Fingerprinted { kind = "holder" }
+
+test "a wrapped or borrowed value is the same as the value" {
+  expect bytes_of<Percent>(5) == bytes_of(5)
+  expect bytes_of(HostName("db1")) == bytes_of("db1")
+  expect bytes_of(Box.of(5)) == bytes_of(5) and bytes_of(Frozen.of(5)) == bytes_of(5)
+  list: List<Int> = [1, 2]
+  expect fingerprint.hashed_bytes(Borrower { value: list }) == bytes_of(list)
+}
+
+type Check = named(Text) | all_of(List<Check>) | negated(Check)
+
+test "two trees have the same bytes only if they're equal" (a: Check, b: Check) {
+  expect (bytes_of(a) == bytes_of(b)) == (a == b)
+}
