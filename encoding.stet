@@ -7,20 +7,21 @@
 const quiet_nan_bits: u64 = 0x7ff8_0000_0000_0000
 
 // Keeps values of different sorts apart, such as the number 1 and the text "1".
-table Tag  | byte: u8 {
-  text     | 't'
-  number   | 'n'
-  float    | 'f'
-  boolean  | 'b'
-  duration | 'd'
-  moment   | 'm'
-  absent   | '-'
-  present  | '+'
-  record   | 'r'
-  variant  | 'v'
-  list     | 'l'
-  set      | 's'
-  map      | 'k'
+table Tag   | byte: u8 {
+  text      | 't'
+  number    | 'n'
+  float     | 'f'
+  boolean   | 'b'
+  duration  | 'd'
+  moment    | 'm'
+  monotonic | 'o'
+  absent    | '-'
+  present   | '+'
+  record    | 'r'
+  variant   | 'v'
+  list      | 'l'
+  set       | 's'
+  map       | 'k'
 }
 
 // Only this module can make one, so every value has a tag and well-formed contents.
@@ -37,6 +38,11 @@ pub fn text(value: Str) -> Encoded { tagged(:text, value) }
 // An integer is written in decimal, so that widening a field's type keeps its fingerprints.
 pub fn integer(value: i128) -> Encoded { tagged(:number, "{value}") }
 
+// Trailing zeros are dropped, so that 1.50 is 1.5, and 2.00 is the integer 2.
+pub fn decimal<D: Decimal>(value: D) -> Encoded {
+  tagged(:number, value.text().without_trailing_zeros())
+}
+
 // The two zeros are one value, and so are all NaNs, whose bits differ between processors.
 pub fn float(value: F64) -> Encoded {
   bits = if value.is_nan() { quiet_nan_bits } else if value == 0.0 { 0 } else { value.bits() }
@@ -50,6 +56,10 @@ pub fn boolean(value: Bool) -> Encoded {
 pub fn duration(value: Duration) -> Encoded { tagged(:duration, "{value.micros()}") }
 
 pub fn moment(value: Moment) -> Encoded { tagged(:moment, "{value.micros()}") }
+
+pub fn monotonic(value: MonotonicTime) -> Encoded {
+  tagged(:monotonic, "{(value - MonotonicTime.distant_past()).micros()}")
+}
 
 pub fn absent() -> Encoded { tagged(:absent, []) }
 

@@ -2,6 +2,8 @@
 
 pub module
 
+import net
+import system
 import type_parts { Array, Optional, Read, Refused, Slice }
 import ./encoding { Field }
 import ./team_key
@@ -46,6 +48,18 @@ Str is Fingerprinted {
 
 Char is Fingerprinted {
   fn encoded(self) -> Encoded { encoding.text("{self}") }
+}
+
+Url is Fingerprinted {
+  fn encoded(self) -> Encoded { encoding.text(self) }
+}
+
+system.Path is Fingerprinted {
+  fn encoded(self) -> Encoded { encoding.text(@display()) }
+}
+
+net.Host is Fingerprinted {
+  fn encoded(self) -> Encoded { encoding.text(self) }
 }
 
 Bool is Fingerprinted {
@@ -102,6 +116,14 @@ Duration is Fingerprinted {
 
 Moment is Fingerprinted {
   fn encoded(self) -> Encoded { encoding.moment(self) }
+}
+
+MonotonicTime is Fingerprinted {
+  fn encoded(self) -> Encoded { encoding.monotonic(self) }
+}
+
+every Decimal is Fingerprinted {
+  fn encoded(self) -> Encoded { encoding.decimal(self) }
 }
 
 Optional<T: Fingerprinted> is Fingerprinted {
@@ -173,6 +195,16 @@ every wrapper of Fingerprinted is Fingerprinted {
     for part in Self { return self[part].encoded() }
     panic("a wrapper has one part")
   }
+}
+
+// These two are for types with private fields, such as a SortedSet. They come after the
+// blocks for shapes, so that how a record is saved or printed can't bring back its volatile fields.
+every FromText is Fingerprinted {
+  fn encoded(self) -> Encoded { encoding.text("{self}") }
+}
+
+every StandIn of Fingerprinted is Fingerprinted {
+  fn encoded(self) -> Encoded { @stand_in().encoded() }
 }
 
 Read<T: Fingerprinted> is Fingerprinted {

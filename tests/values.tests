@@ -1,5 +1,11 @@
 // Which values of a field count as the same.
+import addr
 import fingerprint { Fingerprinted }
+import net
+import sorted
+import system
+import time
+import uuid
 
 data Holder<T> { value: T }
 
@@ -42,6 +48,8 @@ expect bytes_of(F32(1.5)) == bytes_of(1.5)
 test "times differ by a microsecond" {
   expect bytes_of(1s) == bytes_of(1000ms) and bytes_of(1s) != bytes_of(1s + 1us)
   expect bytes_of(Moment.epoch()) != bytes_of(Moment.epoch() + 1us)
+  now = Clock.monotonic()
+  expect bytes_of(now) != bytes_of(now + 1us)
 }
 
 test "text is the same whether it's owned, borrowed or a Char" {
@@ -153,4 +161,65 @@ type Check = named(Text) | all_of(List<Check>) | negated(Check)
 
 test "two trees have the same bytes only if they're equal" (a: Check, b: Check) {
   expect (bytes_of(a) == bytes_of(b)) == (a == b)
+}
+
+type Usd = Decimal(2)
+type Rate = Decimal(4)
+type Whole = Decimal(0)
+
+test "a Decimal goes by its value, whatever its number of places" {
+  expect bytes_of<Usd>(1.5) == bytes_of<Rate>(1.5)
+  expect bytes_of<Usd>(100) == bytes_of(100) and bytes_of<Whole>(100) == bytes_of(100)
+  expect bytes_of<Usd>(0) == bytes_of(0)
+}
+
+test "two Decimals have the same bytes only if they're equal" (a: Usd, b: Usd) {
+  expect (bytes_of(a) == bytes_of(b)) == (a == b)
+}
+
+test "a Url, a Path and a Host go by their whole text" {
+  expect bytes_of<Url>("https://example.com/up?deep=1") == bytes_of("https://example.com/up?deep=1")
+  expect bytes_of<system.Path>("/var/log") == bytes_of("/var/log")
+  expect bytes_of<net.Host>("db1.example.com") == bytes_of("db1.example.com")
+}
+
+pub type Ticket { number: Int }
+
+pub Ticket is Shown, FromText {
+  fn text(self) -> Text { "OPS-{@number}" }
+  fn read(text: Str) -> Ticket? {
+    Ticket { number: try (try text.strip_prefix("OPS-")).to_int() }
+  }
+}
+
+test "a type that hides its fields goes by its text" {
+  expect bytes_of(Ticket { number: 12 }) == bytes_of("OPS-12")
+}
+
+pub type Login { user: Text, source: Text }
+
+pub Login is Fingerprinted {
+  fn encoded(self) -> fingerprint.Encoded { Fingerprinted.encoded((@user.lower_ascii(), @source)) }
+}
+
+test "a type can choose the value that stands for it" {
+  expect bytes_of(Login { user: "Ann", source: "vpn" }) == bytes_of(("ann", "vpn"))
+}
+
+test "two UUIDs have the same bytes only if they're equal" (a: uuid.Uuid, b: uuid.Uuid) {
+  expect (bytes_of(a) == bytes_of(b)) == (a == b)
+}
+
+test "two IP addresses have the same bytes only if they're equal" (a: addr.Addr, b: addr.Addr) {
+  expect (bytes_of(a) == bytes_of(b)) == (a == b)
+}
+
+test "two dates have the same bytes only if they're equal" (a: time.Date, b: time.Date) {
+  expect (bytes_of(a) == bytes_of(b)) == (a == b)
+}
+
+test "a SortedSet goes by its items" {
+  var ports = sorted.SortedSet<Int>.new()
+  for port in [443, 80] { _ = ports.add(port) }
+  expect bytes_of(ports) == bytes_of([80, 443])
 }

@@ -69,3 +69,16 @@ test "a field of any type can be skipped" {
   expect fingerprint.of(Custom { host: "db1", describe: as_count }, key)
     == fingerprint.of(Custom { host: "db1", describe: as_percent }, key)
 }
+
+data Saved { host: Text, attempt: Int }
+
+Saved is Fingerprinted { attempt as :volatile }
+
+Saved is StandIn {
+  fn stand_in(self) -> (Text, Int) { (@host, @attempt) }
+  fn from_stand_in(take value: (Text, Int)) -> Saved? { Saved { host: value.0, attempt: value.1 } }
+}
+
+test "a field stays volatile in a type that's saved as another" (alert: Saved, attempt: Int) {
+  expect fingerprint.of(Saved { ..alert, attempt }, key) == fingerprint.of(alert, key)
+}
