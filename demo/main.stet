@@ -1,0 +1,40 @@
+// A disk check flaps fifty times, and only its first firing sends a page. The team's key comes from
+// FINGERPRINT_KEY, as 32 hex digits.
+import fingerprint { Fingerprinted, TeamKey }
+import settings
+
+data DiskFull { host: Text, mount: Text, fired_at: Moment, used_percent: F64 }
+data HostDown { host: Text, fired_at: Moment }
+
+DiskFull is Fingerprinted { fired_at as :volatile, used_percent as :volatile }
+HostDown is Fingerprinted { fired_at as :volatile }
+
+fn configured_key() -> TeamKey {
+  secret =
+    settings.secret("FINGERPRINT_KEY") else fail settings.invalid("FINGERPRINT_KEY", "isn't set")
+  TeamKey.from_hex(secret.expose()) catch e { fail settings.invalid("FINGERPRINT_KEY", "{e}") }
+}
+
+fn page_once(edit firings: Map<u64, Int>, group: u64, message: Str) {
+  if not firings.has(group) { Console.print("page {group.hex(16)}: {message}") }
+  firings.increment(group)
+}
+
+fn main() {
+  key = configured_key()
+  var firings = Map<u64, Int>()
+  for minute in 0..50 {
+    alert = DiskFull {
+      host: "db1",
+      mount: "/var",
+      fired_at: Clock.now() + 1m * minute,
+      used_percent: 90.0 + F64(minute % 7),
+    }
+
+    page_once(edit firings, fingerprint.of(alert, key), "{alert.mount} is full on {alert.host}")
+  }
+
+  outage = HostDown { host: "db1", fired_at: Clock.now() }
+  page_once(edit firings, fingerprint.of(outage, key), "{outage.host} is down")
+  Console.print("{firings.values().sum()} firings, {firings.size} pages")
+}
