@@ -10,3 +10,11 @@
 4. Two different sets of fields never produce the same bytes to hash.
 5. Alerts of different types never produce the same bytes to hash, unless I give them the same kind.
 6. The same alert and key give the same fingerprint in every run, and in later versions of this package.
+
+## Other rules
+- Only the outermost record's kind counts. The type names of the values inside it don't.
+- A record inside an alert has its own volatile fields. Marking a variant's case as volatile stops the build.
+- Adding or removing a volatile field keeps a type's fingerprints. Adding, removing or renaming any other field changes them, even if it's optional and absent. So does making a field optional.
+- Text is compared byte for byte, with no change of case and no Unicode normalization.
+- A type whose fields are public is hashed by them, even if it has a text form, as a date, an IP address and a UUID do.
+- A key's hex digits may be in either case, and may have whitespace around them. The error for a bad key doesn't repeat it.

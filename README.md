@@ -1,5 +1,64 @@
 # fingerprint
-A Stet package that derives an alert's 64-bit grouping fingerprint from the fields of any record type.
+A Stet package that derives an alert's 64-bit grouping fingerprint from the fields of any record type, so that a flapping disk check sends one page and not fifty. The order of the fields doesn't matter, volatile fields are left out, and an absent optional field differs from an empty one.
+
+Add it to your program with `stet add DIR monitoring/fingerprint`, where DIR is this folder. It needs no permissions.
+
+```stet
+import monitoring/fingerprint { Fingerprinted, TeamKey }
+import settings
+
+data DiskFull { host: Text, mount: Text?, fired_at: Moment, used_percent: F64 }
+
+DiskFull is Fingerprinted { fired_at as :volatile, used_percent as :volatile }
+
+fn main() {
+  secret = settings.secret("FINGERPRINT_KEY") else fail settings.invalid("FINGERPRINT_KEY", "isn't set")
+  key = TeamKey.from_hex(secret.expose())
+
+  first = DiskFull { host: "db1", mount: "/var", fired_at: Clock.now(), used_percent: 91.0 }
+  again = DiskFull { ..first, fired_at: Clock.now() + 1m, used_percent: 97.5 }
+  Console.print("{fingerprint.of(first, key) == fingerprint.of(again, key)}")  // true
+}
+```
+
+Make a key once, as with `openssl rand -hex 16`, and keep it secret in your team's configuration. A new key changes every fingerprint. demo/main.stet is a whole program, which you can try with:
+
+    FINGERPRINT_KEY=000102030405060708090a0b0c0d0e0f stet run demo/main.stet
+
+| Call | What it does |
+|-|-|
+| `fingerprint.of(alert, key)` | Returns the fingerprint, a `u64`. `.hex(16)` writes it as text |
+| `fingerprint.hashed_bytes(alert)` | Returns the bytes that are hashed, to see why two alerts weren't grouped |
+| `TeamKey.from_hex(text)` | Reads 32 hex digits, or fails with `InvalidKey` |
+| `TeamKey.from_bytes(bytes)` | Makes a key from 16 bytes |
+
+## Describing an alert
+A `data` record works as it is. To say more about it, or about a record inside it, write `T is Fingerprinted { … }` in its module, with any of these:
+
+| In the braces | What it does |
+|-|-|
+| `fired_at as :volatile` | Leaves the field out |
+| `skip callback` | The same, for a field whose type can't be hashed, such as a function or a secret |
+| `kind = "disk_full"` | Names the alert's kind (below) |
+| `may read` | Lets the package read private fields. Begin the line with `pub` if other modules fingerprint the type |
+| `fn encoded(self) -> fingerprint.Encoded { Fingerprinted.encoded(@name.lower_ascii()) }` | Hashes another value in the type's place |
+
+**Alerts of different kinds aren't grouped,** even if they have the same fields. By default, the kind is the type's full name, such as `./src/alerts.DiskFull`, so renaming the type or moving its file starts new groups. Give it a `kind` to keep its fingerprints through that, or to share them with another type or program. Types that give the same kind are grouped by their fields alone.
+
+## What's proved, and what's tested
+Proved for any list of field names and encoded values (encoding.stet):
+- The same fields in any order give the same bytes.
+- Different fields, or a different kind, never give the same bytes.
+- An absent optional never has the bytes of a present one.
+- Lists have the same bytes only if they have the same encoded items in the same order. Sets and Maps have the same bytes exactly when they have the same encoded items, in any order.
+
+Proved from the record to the result, for one sample alert with a text, an optional text and two volatile fields (proved.stet):
+- Changing its volatile fields, or declaring its fields in another order, keeps its fingerprint.
+- Changing either other field changes the bytes that are hashed.
+
+Only tested: reading the fields, marks and kind of other types, the encoding of numbers, times and variants, reading a key, and that fingerprints match ones that were worked out separately from the format below.
+
+Different bytes can still hash to the same 64 bits by chance. Among a million groups, the odds that any two do are about 1 in 37 million.
 
 ## The bytes that are hashed
 The fingerprint is SipHash-2-4 of the alert's kind, as a piece, and then its value. A *piece* is some bytes after their length, which takes eight bytes, big-endian. A *value* is a tag and its contents. Sorting is by bytes.
