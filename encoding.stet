@@ -116,6 +116,8 @@ fn put_with_length(edit bytes: List<u8>, piece: [u8]) {
   bytes.extend(piece)
 }
 
+// The rest is for proofs. A lemma that ends in "known" says that joined bytes split only one way.
+
 spec fn with_length(piece: [u8]) -> [u8] { big_endian_bytes(piece.size, 8) + piece }
 
 spec fn joined_fields(fields: [Field]) -> [u8] {
@@ -178,6 +180,7 @@ pub proof fn same_bytes_mean_same_alert(kind_a: Str, a: [Field], kind_b: Str, b:
   require alert(kind_a, record(a)) == alert(kind_b, record(b))
   claim kind_a == kind_b and is_permutation(a, b)
 
+  // The kind's length says where it ends, and what follows is the record.
   first_piece_is_known(kind_a, record(a).bytes, kind_b, record(b).bytes)
   same_bytes_mean_same_fields(a, b)
 }
