@@ -1,6 +1,5 @@
 // The key that a team's fingerprints are made under.
 
-import arrays
 import codec
 import siphash
 
@@ -21,7 +20,9 @@ pub fn TeamKey.from_bytes(bytes: [u8; 16]) -> TeamKey { TeamKey { bytes } }
 pub fn TeamKey.from_hex(text: Str) -> TeamKey fails InvalidKey {
   bytes = codec.from_hex(text.trim()) else fail InvalidKey {}
   if bytes.size != 16 { fail InvalidKey {} }
-  TeamKey { bytes: arrays.filled_by(i => bytes[i]) }
+  var key = TeamKey { bytes: [0; 16] }
+  for i, byte in bytes { key.bytes[i] = byte }
+  key
 }
 
 internal fn TeamKey.hash(self, message: [u8]) -> u64 { siphash.siphash(@bytes, message) }
