@@ -6,14 +6,7 @@ import sorted
 import system
 import time
 import uuid
-
-data Holder<T> { value: T }
-
-Holder<T: Fingerprinted> is Fingerprinted { kind = "holder" }
-
-fn bytes_of<T: Fingerprinted>(take value: T) -> List<u8> {
-  fingerprint.hashed_bytes(Holder { value })
-}
+import ./helpers { bytes_of }
 
 test "two integers have the same bytes only if they're equal" (a: i128, b: i128) {
   expect (bytes_of(a) == bytes_of(b)) == (a == b)
