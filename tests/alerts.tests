@@ -1,5 +1,7 @@
 // The rules about whole alerts, as a user of the package sees them.
 import fingerprint { Fingerprinted, TeamKey }
+import siphash
+import ./other_team
 
 const key = TeamKey.from_bytes([7; 16])
 
@@ -55,10 +57,17 @@ data Stalled<Service> { host: Text }
 test "different types with the same fields aren't grouped" (host: Text) {
   fingerprints = [
     fingerprint.of(HostDown { host }, key),
+    fingerprint.of(other_team.HostDown { host }, key),
     fingerprint.of(ClockDrift { host }, key),
     fingerprint.of(Stalled<HostDown> { host }, key),
     fingerprint.of(Stalled<ClockDrift> { host }, key),
   ]
 
   expect Set.of(fingerprints).size == fingerprints.size
+}
+
+test "a fingerprint is SipHash-2-4 of all of the hashed bytes" (key_bytes: [u8; 16], host: Text) {
+  alert = DiskFull { host, mount: "/".repeat(each(0, 70_000)) }
+  expect fingerprint.of(alert, TeamKey.from_bytes(key_bytes))
+    == siphash.siphash(key_bytes, fingerprint.hashed_bytes(alert))
 }

@@ -7,18 +7,7 @@ import sorted
 import system
 import time
 import uuid
-import ./helpers { bytes_of }
-
-fn piece(bytes: [u8]) -> List<u8> { concat([u64(bytes.size).be_bytes(), bytes]) }
-
-fn pieces(tag: Str, parts: [List<u8>]) -> List<u8> {
-  concat([tag, parts.flat_map(part => piece(part))])
-}
-
-fn texts(tag: Str, parts: [Text]) -> List<u8> { pieces(tag, parts.map(part => copy part.bytes)) }
-
-// Returns the bytes of the alert that `bytes_of` makes, if its field is written as given.
-fn holding(value: [u8]) -> List<u8> { concat([piece("holder"), "r", piece("value"), piece(value)]) }
+import ./helpers { bytes_of, holding, piece, pieces, texts }
 
 // Each of these would be changed by trimming, folding case, normalizing, escaping or cutting short.
 const awkward_texts: List<Text> = [

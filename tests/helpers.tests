@@ -8,3 +8,20 @@ Holder<T: Fingerprinted> is Fingerprinted { kind = "holder" }
 pub fn bytes_of<T: Fingerprinted>(take value: T) -> List<u8> {
   fingerprint.hashed_bytes(Holder { value })
 }
+
+// The rest build expected bytes from the format in README.md, without the package's code.
+
+pub fn piece(bytes: [u8]) -> List<u8> { concat([u64(bytes.size).be_bytes(), bytes]) }
+
+pub fn pieces(tag: Str, parts: [List<u8>]) -> List<u8> {
+  concat([tag, parts.flat_map(part => piece(part))])
+}
+
+pub fn texts(tag: Str, parts: [Text]) -> List<u8> {
+  pieces(tag, parts.map(part => copy part.bytes))
+}
+
+// Returns the bytes of the alert that `bytes_of` makes, if its field is written as given.
+pub fn holding(value: [u8]) -> List<u8> {
+  concat([piece("holder"), "r", piece("value"), piece(value)])
+}
