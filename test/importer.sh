@@ -1,0 +1,78 @@
+#!/bin/sh
+# Tries the package from a separate program that has added it, since only there do private fields
+# need `may read`, and only a build shows which mistakes are refused.
+set -eu
+
+package=$PWD
+program=$(mktemp -d)
+trap 'rm -rf "$program"' EXIT
+cd "$program"
+mkdir src
+cp "$package/package.stet" .
+stet add "$package" monitoring/fingerprint >log 2>&1 || { cat log; exit 1; }
+
+# Builds a program that prints the fingerprint of the alert $1, after the declarations $2.
+build() {
+  cat >src/main.stet <<END
+import monitoring/fingerprint { Fingerprinted, TeamKey }
+
+$2
+
+fn main() {
+  key = TeamKey.from_hex("000102030405060708090a0b0c0d0e0f")
+  Console.print(fingerprint.of($1, key).hex(16))
+}
+END
+  stet build src/main.stet --dev -o main >log 2>&1
+}
+
+give_up() {
+  echo "$1"
+  cat src/main.stet log
+  exit 1
+}
+
+expect_fingerprint() {
+  build "$2" "$3" || give_up "This should have been built:"
+  printed=$(./main)
+  [ "$printed" = "$1" ] || give_up "This printed $printed, and not $1:"
+}
+
+expect_refusal() {
+  if build "$2" "$3"; then give_up "This should have been refused:"; fi
+  grep -qF "$1" log || give_up "This should have been refused with: $1"
+}
+
+# These fingerprints were worked out by a separate program, from the format in README.md. The folder
+# is new on each run, so they also show that a default kind doesn't depend on where it's built.
+crash='Crash { causes: [:unknown], attempt: 1 }'
+crash_types='type Cause = unknown | exited(code: u8) | killed
+data Crash { causes: List<Cause>, attempt: Int }
+Crash is Fingerprinted { attempt as :volatile }'
+expect_fingerprint b2fd580a4f68f986 "$crash" "$crash_types"
+
+backup='pub type Backup { job: Int }'
+expect_fingerprint 277bd5df856460df 'Backup { job: 1 }' "$backup
+Backup is Fingerprinted { may read }"
+
+expect_fingerprint 7be73dbf1287e10a 'Huge { ids: List.filled_by(1_000_000, i => i) }' \
+  'data Huge { ids: List<Int> }'
+expect_fingerprint 2d39b606fe7ba2d5 'Wide {}' \
+  "data Wide { $(seq 300 | sed 's/.*/f&: Int = &/' | paste -sd, -) }"
+
+# A mark on a case, or on one of its values, would do nothing. It's refused even if the alert holds
+# another case.
+for case in unknown exited killed; do
+  expect_refusal "Only a record's field can be volatile, and \`$case\` is a case." "$crash" \
+    "$crash_types
+Cause is Fingerprinted { $case as :volatile }"
+done
+
+expect_refusal 'no field or case called `code`' "$crash" "$crash_types
+Cause is Fingerprinted { code as :volatile }"
+
+# A type whose fields can't be read mustn't be hashed as if it had none.
+expect_refusal 'write `may read`' 'Backup { job: 1 }' "$backup
+Backup is Fingerprinted { kind = \"backup\" }"
+expect_refusal 'the part `backup` is a `Backup`' 'Failed { backup: Backup { job: 1 } }' "$backup
+data Failed { backup: Backup }"
