@@ -74,7 +74,8 @@ The fingerprint is SipHash-2-4 of the alert's kind, as a piece, and then its val
 | Bool | `b` | `1` or `0` |
 | Duration, Moment, MonotonicTime | `d`, `m`, `o` | Microseconds in decimal: its length, since 1970, or since `distant_past()` |
 | List, slice, array, Deque | `l` | A piece for each item |
+| SortedSet, Heap | `l` | A piece for each item, in the collection's own order. But they're sorted if their type is or holds a record or a variant from outside std, or a type that gives its own `encoded` |
 | Set | `s` | A piece for each item, sorted |
-| Map | `k` | A piece for each entry, sorted. An entry is a list of its key and its value |
+| Map, SortedMap | `k` | A piece for each entry, sorted. An entry is a list of its key and its value |
 
 A refined or distinct type, a Box, a Frozen or a borrow is hashed as what it holds. A type that hides its fields is hashed as its text if it's `FromText`, or else as its stand-in.

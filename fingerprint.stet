@@ -3,6 +3,7 @@
 pub module
 
 import net
+import sorted
 import system
 import type_parts { Array, Optional, Read, Refused, Slice }
 import ./encoding { Field }
@@ -24,6 +25,11 @@ pub trait Fingerprinted reads {
 
   // Alerts of different kinds are never grouped. If it's none, the kind is the type's full name.
   const kind: Str? = none
+
+  // Whether the type is or holds a record or a variant from outside std. The order that a SortedSet
+  // or a Heap has those in can depend on volatile fields, or on the order of a declaration. The
+  // default is true for a type that gives its own `encoded`.
+  internal const has_own_record: Bool = Self.facts.has_line<Fingerprinted>()
 
   encoded(self) -> Encoded uses nothing
 }
@@ -127,38 +133,70 @@ every Decimal is Fingerprinted {
 }
 
 Optional<T: Fingerprinted> is Fingerprinted {
+  has_own_record = T.has_own_record
+
   fn encoded(self) -> Encoded {
     if self is some(value) { encoding.present(value.encoded()) } else { encoding.absent() }
   }
 }
 
 Slice<T: Fingerprinted> is Fingerprinted {
+  has_own_record = T.has_own_record
+
   fn encoded(self) -> Encoded { encoding.list(@map(item => item.encoded())) }
 }
 
 List<T: Fingerprinted> is Fingerprinted {
+  has_own_record = T.has_own_record
+
   fn encoded(self) -> Encoded { encoding.list(@map(item => item.encoded())) }
 }
 
 Array<T: Fingerprinted, n> is Fingerprinted {
+  has_own_record = T.has_own_record
+
   fn encoded(self) -> Encoded { encoding.list(@map(item => item.encoded())) }
 }
 
 Deque<T: Fingerprinted> is Fingerprinted {
+  has_own_record = T.has_own_record
+
   fn encoded(self) -> Encoded { encoding.list(@map(item => item.encoded())) }
 }
 
 Set<T: Fingerprinted> is Fingerprinted {
+  has_own_record = T.has_own_record
+
   fn encoded(self) -> Encoded { encoding.set(@map(item => item.encoded())) }
 }
 
 Map<K: Fingerprinted, V: Fingerprinted> is Fingerprinted {
+  has_own_record = K.has_own_record or V.has_own_record
+
   fn encoded(self) -> Encoded {
     encoding.map(@map((key, value) => encoding.list([key.encoded(), value.encoded()])))
   }
 }
 
+sorted.SortedSet<T: Fingerprinted + Key + Ordered> is Fingerprinted {
+  has_own_record = T.has_own_record
+
+  fn encoded(self) -> Encoded { self_ordered<T>(@iter().map(item => item.encoded())) }
+}
+
+Heap<T: Fingerprinted> is Fingerprinted {
+  has_own_record = T.has_own_record
+
+  fn encoded(self) -> Encoded { self_ordered<T>(@unordered().map(item => item.encoded())) }
+}
+
 every record of Fingerprinted is Fingerprinted {
+  has_own_record = if Self.facts.is_tuple {
+    any_part_has_own_record<Self>()
+  } else {
+    may_be_own(Self.facts.full_name)
+  }
+
   fn encoded(self) -> Encoded {
     var fields = List<Field>()
     for part in Self {
@@ -171,6 +209,8 @@ every record of Fingerprinted is Fingerprinted {
 }
 
 every variant of Fingerprinted is Fingerprinted {
+  has_own_record = may_be_own(Self.facts.full_name)
+
   fn encoded(self) -> Encoded {
     _ = has_no_marked_case<Self>
     match self {
@@ -191,24 +231,55 @@ every variant of Fingerprinted is Fingerprinted {
 
 // A refined or distinct type, a Box or a Frozen is hashed as the value that it holds.
 every wrapper of Fingerprinted is Fingerprinted {
+  // A type that contains itself can't ask its part, which would ask it in turn.
+  has_own_record = if Self.facts.nests { true } else { wrapped_has_own_record<Self>() }
+
   fn encoded(self) -> Encoded {
     for part in Self { return self[part].encoded() }
     panic("a wrapper has one part")
   }
 }
 
-// These two are for types with private fields, such as a SortedSet. They come after the
+// These two are for types with private fields, such as a SortedMap. They come after the
 // blocks for shapes, so that how a record is saved or printed can't bring back its volatile fields.
 every FromText is Fingerprinted {
+  has_own_record = may_be_own(Self.facts.full_name)
+
   fn encoded(self) -> Encoded { encoding.text("{self}") }
 }
 
 every StandIn of Fingerprinted is Fingerprinted {
+  has_own_record = may_be_own(Self.facts.full_name)
+
   fn encoded(self) -> Encoded { @stand_in().encoded() }
 }
 
 Read<T: Fingerprinted> is Fingerprinted {
+  has_own_record = T.has_own_record
+
   fn encoded(self) -> Encoded { T.encoded(self) }
+}
+
+// Encodes the items of a collection that chose their order itself. Sorting every such list would be
+// simpler, but would change fingerprints that teams already have, as for a SortedSet of ports.
+fn self_ordered<T: Fingerprinted>(take items: List<Encoded>) -> Encoded {
+  encoding.list(if T.has_own_record { items.sorted() } else { items })
+}
+
+// A generic type of std's may hold a program's record.
+fn may_be_own(type_name: Str) -> Bool { not type_name.starts_with("std/") or type_name.has('<') }
+
+fn any_part_has_own_record<R: record of Fingerprinted>() -> Bool {
+  for _<F> in R {
+    if F.has_own_record { return true }
+  }
+
+  false
+}
+
+fn wrapped_has_own_record<W: wrapper of Fingerprinted>() -> Bool {
+  for _<F> in W { return F.has_own_record }
+  panic("a wrapper has one part")
 }
 
 // The parts of a tuple have no names, nor do most of a case's, so they go by their positions.

@@ -7,7 +7,7 @@ import sorted
 import system
 import time
 import uuid
-import ./helpers { bytes_of, holding, piece, pieces, texts }
+import ./helpers { bytes_of, deque_of, holding, piece, pieces, texts }
 
 // Each of these would be changed by trimming, folding case, normalizing, escaping or cutting short.
 const awkward_texts: List<Text> = [
@@ -115,12 +115,6 @@ expect bytes_of(Moment.epoch() - 1us) == holding("m-1")
 expect bytes_of<Text?>(none) == holding("-") and bytes_of<Text?>("") == holding("+t")
 expect bytes_of<(Int?)?>(some(none)) == holding("+-")
 
-fn deque_of(items: [u8]) -> Deque<u8> {
-  var deque = Deque<u8>()
-  for item in reverse items { deque.push_front(item) }
-  deque
-}
-
 test "a list, a slice and a Deque are their items in order" (items: List<u8>) {
   expected = holding(texts("l", items.map(item => "n{item}")))
   expect bytes_of(items) == expected and bytes_of<[u8]>(items) == expected
@@ -226,4 +220,36 @@ test "a SortedSet, a Heap and a SortedMap are their stand-ins" {
   var ports = sorted.SortedMap<Int, Bool>.new()
   _ = ports.put(80, true)
   expect bytes_of(ports) == holding(pieces("k", [texts("l", ["n80", "b1"])]))
+}
+
+type Port = Int where 0 <= it <= 65_535
+type Pid = distinct Int
+
+fn timestamp(text: Str) -> time.Timestamp { time.Timestamp.read(text) else panic("it's valid") }
+
+// Whether a Heap of the two values is hashed as a list of them, whichever comes first.
+fn keeps_its_order<T: Fingerprinted + Copy + Owned>(a: T, b: T) -> Bool {
+  orders: List<List<T>> = [[a, b], [b, a]]
+  orders.all(items => bytes_of(Heap.of(items, (_, _) => false)) == bytes_of(items))
+}
+
+test "a Heap keeps its own order if it has no record or variant from outside std" {
+  expect keeps_its_order<Text>("a", "b") and keeps_its_order<Char>('a', 'b')
+  expect keeps_its_order(1, 2) and keeps_its_order(1.0, 2.0) and keeps_its_order(true, false)
+  expect keeps_its_order(1s, 2s) and keeps_its_order(Moment.epoch(), Moment.epoch() + 1s)
+  expect keeps_its_order<Usd>(1, 2) and keeps_its_order<Port>(1, 2)
+  expect keeps_its_order(Pid(1), Pid(2)) and keeps_its_order(Box.of(1), Box.of(2))
+  expect keeps_its_order<(Port, Text)>((1, "a"), (2, "b")) and keeps_its_order<Port?>(1, none)
+  expect keeps_its_order<List<Port>>([1], [2]) and keeps_its_order<[Port; 1]>([1], [2])
+  expect keeps_its_order(Set.of([1]), Set.of([2])) and keeps_its_order(deque_of([1]), deque_of([2]))
+  expect keeps_its_order(Map.of_pairs([(1, 1)]), Map.of_pairs([(2, 2)]))
+  expect keeps_its_order(sorted.SortedSet.of([1]), sorted.SortedSet.of([2]))
+  expect keeps_its_order(addr.Addr.v4(1), addr.Addr.v4(2))
+  expect keeps_its_order(timestamp("2026-01-09T00:00:00Z"), timestamp("2027-01-01T00:00:00Z"))
+}
+
+test "so does a SortedSet" {
+  dates = [time.Date { year: 2026, month: 1, day: 9 }, time.Date { year: 2027, month: 1, day: 1 }]
+  expect bytes_of(sorted.SortedSet.of(dates)) == bytes_of(dates)
+  expect bytes_of(sorted.SortedSet<Port>.of([443, 80])) == holding(texts("l", ["n80", "n443"]))
 }

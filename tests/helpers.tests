@@ -9,6 +9,12 @@ pub fn bytes_of<T: Fingerprinted>(take value: T) -> List<u8> {
   fingerprint.hashed_bytes(Holder { value })
 }
 
+pub fn deque_of<T: Copy>(items: [T]) -> Deque<T> {
+  var deque = Deque<T>()
+  for item in reverse items { deque.push_front(item) }
+  deque
+}
+
 // The rest build expected bytes from the format in README.md, without the package's code.
 
 pub fn piece(bytes: [u8]) -> List<u8> { concat([u64(bytes.size).be_bytes(), bytes]) }
