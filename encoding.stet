@@ -201,3 +201,87 @@ pub proof fn only_order_is_ignored_in_sets_and_maps(a: [Encoded], b: [Encoded]) 
     items_are_known(a.sorted(), b.sorted())
   }
 }
+
+pub proof fn only_equal_texts_have_the_same_bytes(a: Str, b: Str) {
+  claim (text(a) == text(b)) == (a == b)
+}
+
+pub proof fn only_equal_integers_have_the_same_bytes(a: i128, b: i128) {
+  claim (integer(a) == integer(b)) == (a == b)
+
+  distinct_ints_print_differently(a, b)
+}
+
+pub proof fn only_equal_floats_have_the_same_bytes(a: F64, b: F64) {
+  claim (float(a) == float(b)) == (a == b or (a.is_nan() and b.is_nan()))
+}
+
+pub proof fn true_is_not_false() { claim boolean(true) != boolean(false) }
+
+pub proof fn only_equal_durations_have_the_same_bytes(a: Duration, b: Duration) {
+  claim (duration(a) == duration(b)) == (a == b)
+
+  distinct_ints_print_differently(a.micros(), b.micros())
+}
+
+pub proof fn only_equal_moments_have_the_same_bytes(a: Moment, b: Moment) {
+  claim (moment(a) == moment(b)) == (a == b)
+
+  distinct_ints_print_differently(a.micros(), b.micros())
+}
+
+pub proof fn only_equal_monotonic_times_have_the_same_bytes(a: MonotonicTime, b: MonotonicTime) {
+  claim (monotonic(a) == monotonic(b)) == (a == b)
+
+  start = MonotonicTime.distant_past()
+  distinct_ints_print_differently((a - start).micros(), (b - start).micros())
+}
+
+pub proof fn same_bytes_mean_same_present_value(a: Encoded, b: Encoded) {
+  require present(a) == present(b)
+  claim a == b
+}
+
+pub proof fn same_bytes_mean_same_case(case_a: Str, a: [Field], case_b: Str, b: [Field]) {
+  require variant(case_a, a) == variant(case_b, b)
+  claim case_a == case_b and is_permutation(a, b)
+
+  fields_are_known(
+    [Field { name: case_a, value: record(a) }],
+    [Field { name: case_b, value: record(b) }],
+  )
+  same_bytes_mean_same_fields(a, b)
+}
+
+pub proof fn each_sort_begins_with_its_own_tag(
+  words: Str,
+  whole: i128,
+  real: F64,
+  flag: Bool,
+  times: (Duration, Moment, MonotonicTime),
+  value: Encoded,
+  fields: [Field],
+  items: [Encoded],
+) {
+  spec tags = [
+    text(words).bytes[0],
+    integer(whole).bytes[0],
+    float(real).bytes[0],
+    boolean(flag).bytes[0],
+    duration(times.0).bytes[0],
+    moment(times.1).bytes[0],
+    monotonic(times.2).bytes[0],
+    absent().bytes[0],
+    present(value).bytes[0],
+    record(fields).bytes[0],
+    variant(words, fields).bytes[0],
+    list(items).bytes[0],
+    set(items).bytes[0],
+    map(items).bytes[0],
+  ]
+
+  claim tags == "tnfbdmo-+rvlsk".bytes
+  claim every i in 0..tags.size {
+    every j in 0..i { tags[i] != tags[j] }
+  }
+}

@@ -40,3 +40,156 @@ spec fn stable_fields(alert: DiskFull) -> [Field] {
     Field { name: "mount", value: alert.mount.encoded() },
   ]
 }
+
+// A field of each type whose encoding is proved to lose nothing.
+pub data Scalars {
+  text: Text,
+  borrowed: Str,
+  is_primary: Bool,
+  unsigned: (u8, u16, u32, u64),
+  signed: (i8, i16, i32, Int, i128),
+  limit: F64,
+  window: Duration,
+  since: Moment,
+  booted: MonotonicTime,
+}
+
+pub proof fn different_texts_and_bools_have_different_bytes(a: Scalars, b: Scalars) {
+  claim (a.text.encoded() == b.text.encoded()) == (a.text == b.text)
+  claim (a.borrowed.encoded() == b.borrowed.encoded()) == (a.borrowed == b.borrowed)
+  claim (a.is_primary.encoded() == b.is_primary.encoded()) == (a.is_primary == b.is_primary)
+}
+
+// So an integer's bytes identify its value, whatever its width.
+pub proof fn every_width_of_integer_is_encoded_alike(a: Scalars) {
+  claim a.unsigned.0.encoded() == encoding.integer(a.unsigned.0)
+  claim a.unsigned.1.encoded() == encoding.integer(a.unsigned.1)
+  claim a.unsigned.2.encoded() == encoding.integer(a.unsigned.2)
+  claim a.unsigned.3.encoded() == encoding.integer(a.unsigned.3)
+  claim a.signed.0.encoded() == encoding.integer(a.signed.0)
+  claim a.signed.1.encoded() == encoding.integer(a.signed.1)
+  claim a.signed.2.encoded() == encoding.integer(a.signed.2)
+  claim a.signed.3.encoded() == encoding.integer(a.signed.3)
+  claim a.signed.4.encoded() == encoding.integer(a.signed.4)
+}
+
+pub proof fn different_floats_have_different_bytes(a: F64, b: F64) {
+  claim (a.encoded() == b.encoded()) == (a == b or (a.is_nan() and b.is_nan()))
+
+  encoding.only_equal_floats_have_the_same_bytes(a, b)
+}
+
+pub proof fn different_times_have_different_bytes(a: Scalars, b: Scalars) {
+  claim (a.window.encoded() == b.window.encoded()) == (a.window == b.window)
+  claim (a.since.encoded() == b.since.encoded()) == (a.since == b.since)
+  claim (a.booted.encoded() == b.booted.encoded()) == (a.booted == b.booted)
+
+  encoding.only_equal_durations_have_the_same_bytes(a.window, b.window)
+  encoding.only_equal_moments_have_the_same_bytes(a.since, b.since)
+  encoding.only_equal_monotonic_times_have_the_same_bytes(a.booted, b.booted)
+}
+
+// The rest is about records inside an alert. These two have private fields, in opposite orders.
+pub type Probe { attempt: Int, region: Text, port: u16 }
+pub type ReorderedProbe { port: u16, region: Text, attempt: Int }
+
+pub Probe is Fingerprinted {
+  may read
+  attempt as :volatile
+}
+
+pub ReorderedProbe is Fingerprinted {
+  may read
+  attempt as :volatile
+}
+
+spec fn is_repeat(a: Probe, b: ReorderedProbe) -> Bool { a.region == b.region and a.port == b.port }
+
+pub proof fn only_stable_fields_of_a_held_record_count(a: Probe, b: ReorderedProbe) {
+  claim (a.encoded() == b.encoded()) == is_repeat(a, b)
+
+  in_a = [
+    Field { name: "region", value: a.region.encoded() },
+    Field { name: "port", value: a.port.encoded() },
+  ]
+
+  in_b = [
+    Field { name: "port", value: b.port.encoded() },
+    Field { name: "region", value: b.region.encoded() },
+  ]
+
+  if is_repeat(a, b) { encoding.field_order_is_ignored(in_a, in_b) }
+  if a.encoded() == b.encoded() {
+    encoding.same_bytes_mean_same_fields(in_a, in_b)
+    permutation_has_same_items(in_a, in_b)
+    encoding.only_equal_integers_have_the_same_bytes(a.port, b.port)
+  }
+}
+
+pub data Probes<P> { list: List<P>, deque: Deque<P>, heap: Heap<P> }
+
+pub proof fn lists_of_records_match_only_item_by_item(a: Probes<Probe>, b: Probes<ReorderedProbe>) {
+  claim (a.list.encoded() == b.list.encoded())
+    == (a.list.size == b.list.size
+      and every i in 0..a.list.size { is_repeat(a.list[i], b.list[i]) })
+
+  in_a = a.list.map(probe => probe.encoded())
+  in_b = b.list.map(probe => probe.encoded())
+  if a.list.size == b.list.size {
+    prove every i in 0..a.list.size { (in_a[i] == in_b[i]) == is_repeat(a.list[i], b.list[i]) } by {
+      only_stable_fields_of_a_held_record_count(a.list[i], b.list[i])
+    }
+  }
+
+  if a.list.encoded() == b.list.encoded() { encoding.same_bytes_mean_same_list(in_a, in_b) }
+}
+
+pub proof fn a_deque_of_records_is_a_list_of_them(a: Probes<Probe>) {
+  require a.deque.size == a.list.size, every i in 0..a.list.size { a.deque[i] == a.list[i] }
+  claim a.deque.encoded() == a.list.encoded()
+}
+
+pub proof fn order_in_a_heap_of_records_is_ignored(a: Probes<Probe>, b: Probes<ReorderedProbe>) {
+  spec in_a = a.heap.unordered().map(probe => probe.encoded())
+  spec in_b = b.heap.unordered().map(probe => probe.encoded())
+  claim (a.heap.encoded() == b.heap.encoded()) == is_permutation(in_a, in_b)
+
+  if is_permutation(in_a, in_b) {
+    permutation_sorted(in_a.sorted(), in_b.sorted(), (x, y) => x < y)
+  }
+
+  if a.heap.encoded() == b.heap.encoded() {
+    encoding.same_bytes_mean_same_list(in_a.sorted(), in_b.sorted())
+  }
+}
+
+pub type Outcome<P> = passed | failed(P)
+
+pub data Unreachable<P: Owned> {
+  first: P,
+  last: P?,
+  pair: (P, Int),
+  outcome: Outcome<P>,
+  boxed: Box<P>,
+  frozen: Frozen<P>,
+}
+
+Unreachable<P: Fingerprinted + Owned> is Fingerprinted { kind = "unreachable" }
+
+fn unreachable<P: Copy + Owned>(probe: P) -> Unreachable<P> {
+  Unreachable {
+    first: probe,
+    last: probe,
+    pair: (probe, 1),
+    outcome: :failed(probe),
+    boxed: Box<P>.of(probe),
+    frozen: Frozen<P>.of(probe),
+  }
+}
+
+pub proof fn a_held_record_keeps_the_fingerprint(a: Probe, b: ReorderedProbe, key: TeamKey) {
+  require is_repeat(a, b)
+  claim fingerprint.of(unreachable(a), key) == fingerprint.of(unreachable(b), key)
+
+  only_stable_fields_of_a_held_record_count(a, b)
+}
