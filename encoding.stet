@@ -208,8 +208,6 @@ pub proof fn only_equal_texts_have_the_same_bytes(a: Str, b: Str) {
 
 pub proof fn only_equal_integers_have_the_same_bytes(a: i128, b: i128) {
   claim (integer(a) == integer(b)) == (a == b)
-
-  distinct_ints_print_differently(a, b)
 }
 
 pub proof fn only_equal_floats_have_the_same_bytes(a: F64, b: F64) {
@@ -220,21 +218,14 @@ pub proof fn true_is_not_false() { claim boolean(true) != boolean(false) }
 
 pub proof fn only_equal_durations_have_the_same_bytes(a: Duration, b: Duration) {
   claim (duration(a) == duration(b)) == (a == b)
-
-  distinct_ints_print_differently(a.micros(), b.micros())
 }
 
 pub proof fn only_equal_moments_have_the_same_bytes(a: Moment, b: Moment) {
   claim (moment(a) == moment(b)) == (a == b)
-
-  distinct_ints_print_differently(a.micros(), b.micros())
 }
 
 pub proof fn only_equal_monotonic_times_have_the_same_bytes(a: MonotonicTime, b: MonotonicTime) {
   claim (monotonic(a) == monotonic(b)) == (a == b)
-
-  start = MonotonicTime.distant_past()
-  distinct_ints_print_differently((a - start).micros(), (b - start).micros())
 }
 
 pub proof fn same_bytes_mean_same_present_value(a: Encoded, b: Encoded) {
@@ -246,10 +237,6 @@ pub proof fn same_bytes_mean_same_case(case_a: Str, a: [Field], case_b: Str, b: 
   require variant(case_a, a) == variant(case_b, b)
   claim case_a == case_b and is_permutation(a, b)
 
-  fields_are_known(
-    [Field { name: case_a, value: record(a) }],
-    [Field { name: case_b, value: record(b) }],
-  )
   same_bytes_mean_same_fields(a, b)
 }
 

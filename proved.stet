@@ -75,18 +75,12 @@ pub proof fn every_width_of_integer_is_encoded_alike(a: Scalars) {
 
 pub proof fn different_floats_have_different_bytes(a: F64, b: F64) {
   claim (a.encoded() == b.encoded()) == (a == b or (a.is_nan() and b.is_nan()))
-
-  encoding.only_equal_floats_have_the_same_bytes(a, b)
 }
 
 pub proof fn different_times_have_different_bytes(a: Scalars, b: Scalars) {
   claim (a.window.encoded() == b.window.encoded()) == (a.window == b.window)
   claim (a.since.encoded() == b.since.encoded()) == (a.since == b.since)
   claim (a.booted.encoded() == b.booted.encoded()) == (a.booted == b.booted)
-
-  encoding.only_equal_durations_have_the_same_bytes(a.window, b.window)
-  encoding.only_equal_moments_have_the_same_bytes(a.since, b.since)
-  encoding.only_equal_monotonic_times_have_the_same_bytes(a.booted, b.booted)
 }
 
 // The rest is about records inside an alert. These two have private fields, in opposite orders.
@@ -118,12 +112,7 @@ pub proof fn only_stable_fields_of_a_held_record_count(a: Probe, b: ReorderedPro
     Field { name: "region", value: b.region.encoded() },
   ]
 
-  if is_repeat(a, b) { encoding.field_order_is_ignored(in_a, in_b) }
-  if a.encoded() == b.encoded() {
-    encoding.same_bytes_mean_same_fields(in_a, in_b)
-    permutation_has_same_items(in_a, in_b)
-    encoding.only_equal_integers_have_the_same_bytes(a.port, b.port)
-  }
+  if a.encoded() == b.encoded() { encoding.same_bytes_mean_same_fields(in_a, in_b) }
 }
 
 pub data Probes<P> { list: List<P>, deque: Deque<P>, heap: Heap<P> }
