@@ -49,14 +49,29 @@ A `data` record works as it is. To say more about it, or about a record inside i
 Proved for any list of field names and encoded values (encoding.stet):
 - The same fields in any order give the same bytes.
 - Different fields, or a different kind, never give the same bytes.
-- An absent optional never has the bytes of a present one.
+- An absent optional never has the bytes of a present one. Two present ones have the same bytes only if their encoded values do.
+- Two cases of a variant have the same bytes only if they have the same name and encoded values.
 - Lists have the same bytes only if they have the same encoded items in the same order. Sets and Maps have the same bytes exactly when they have the same encoded items, in any order.
+- Each sort of value, such as a text, an integer or a list, begins with its own tag.
 
-Proved from the record to the result, for one sample alert with a text, an optional text and two volatile fields (proved.stet):
-- Changing its volatile fields, or declaring its fields in another order, keeps its fingerprint.
-- Changing either other field changes the bytes that are hashed.
+Proved for every value of the type (proved.stet):
+- Two Texts, Strs, Bools, Durations, Moments or MonotonicTimes have the same bytes exactly when they're equal. So do two integers, of any widths.
+- Two F64s have the same bytes exactly when they're equal, or both NaN.
 
-Only tested: reading the fields, marks and kind of other types, the encoding of numbers, times and variants, reading a key, and that fingerprints match ones that were worked out separately from the format below.
+A proof can follow the walk over a record's fields only for a type that's given, so these stop at the samples in proved.stet:
+- For an alert with a text, an optional text and two volatile fields, changing the volatile ones or declaring the fields in another order keeps its fingerprint. Changing either other field changes the bytes that are hashed.
+- For a record with two private fields and a volatile one, and another that declares them in the opposite order, the bytes are the same exactly when those two fields are. Lists of them have the same bytes exactly when that's so item by item, and Heaps when it's so in some order. A Deque of the first has the bytes of the same list.
+- Swapping one of those records for the other, with any volatile value, keeps the fingerprint of an alert that holds it in a field, an optional, a tuple, a case, a Box and a Frozen.
+
+Only tested:
+- Reading the fields, marks and kind of any other type, up to 300 fields, and that different types have different default kinds.
+- That a record's volatile fields and declared order don't matter, and its other fields do, in the other types that can hold it: a slice, an array, a Set, a Map, a SortedSet, a SortedMap, an IdMap, a refined or distinct type, a borrow, a stand-in and a type's own `encoded`.
+- The encoding of a Char, Url, Path, Host, Decimal or F32, and of a type that's hashed as its text.
+- That fingerprints stay the same. Each row of the format below is compared byte for byte, and some whole fingerprints with ones that were worked out separately.
+- Reading a key, and that the fingerprint is SipHash-2-4 of the bytes.
+- That the build stops if a variant's case is marked volatile, or if private fields aren't lent (test/importer.sh).
+
+No rule relies on a check at run time. Nothing checks an order that your own code chose, so if you sort a List by a volatile field, that field can change the fingerprint. The same goes for a type's text, its stand-in and its own `encoded`.
 
 Different bytes can still hash to the same 64 bits by chance. Among a million groups, the odds that any two do are about 1 in 37 million.
 
