@@ -178,10 +178,10 @@ Map<K: Fingerprinted, V: Fingerprinted> is Fingerprinted {
   }
 }
 
-sorted.SortedSet<T: Fingerprinted + Key + Ordered> is Fingerprinted {
+sorted.SortedSet<T: Fingerprinted + Key + Ordered + Copy> is Fingerprinted {
   has_own_record = T.has_own_record
 
-  fn encoded(self) -> Encoded { self_ordered<T>(@iter().map(item => item.encoded())) }
+  fn encoded(self) -> Encoded { self_ordered<T>(@keys().map(item => item.encoded())) }
 }
 
 Heap<T: Fingerprinted> is Fingerprinted {
