@@ -83,6 +83,16 @@ pub proof fn different_times_have_different_bytes(a: Scalars, b: Scalars) {
   claim (a.booted.encoded() == b.booted.encoded()) == (a.booted == b.booted)
 }
 
+pub proof fn the_same_integers_make_the_same_heap(a: Heap<Int>, b: Heap<Int>) {
+  require is_permutation(a.unordered(), b.unordered())
+  claim a.encoded() == b.encoded()
+
+  in_a = a.unordered().map(item => item.encoded())
+  in_b = b.unordered().map(item => item.encoded())
+  permutation_map(a.unordered(), b.unordered(), item => item.encoded())
+  permutation_sorted(in_a.sorted(), in_b.sorted(), (x, y) => x < y)
+}
+
 // The rest is about records inside an alert. These two have private fields, in opposite orders.
 pub type Probe { attempt: Int, region: Text, port: u16 }
 pub type ReorderedProbe { port: u16, region: Text, attempt: Int }
