@@ -3,7 +3,7 @@
 ## Open questions about the spec
 **Do two different alert types with the same fields share a fingerprint?** SPEC.md says both that "different alert types never collide by accident" and that "two records with the same non-volatile field names and values have the same fingerprint". For `DiskFull { host }` and `HostDown { host }`, only one can hold. Grouping those two would lose a page, so they're kept apart: each alert has a *kind*, which is hashed with its fields, and the second sentence holds among alerts of one kind. The kind is the type's full name, unless the type gives one of its own. Types that give the same kind are grouped by their fields alone.
 
-**May the fingerprints of a SortedSet or a Heap of records change once?** They used to depend on the collection's own order, and so on volatile fields and on the order of a declaration, which broke rules 1 and 2. No mend could keep those fingerprints, as rule 6 asks. The spec gives rules 1 and 2, so they won: such items are now sorted by their bytes, and an alert that has two or more may start a new group once. A SortedSet or a Heap of numbers, texts, times or std's dates keeps its fingerprints.
+**May a fingerprint change between versions, where the old one split an alert from its repeats?** Rule 6 says no, but the spec gives rules 1 and 2, and says that the same values have the same fingerprint, so those win. An alert may start a new group once after an upgrade if it has a Heap of two or more items, a SortedSet of two or more that README.md says are sorted by their bytes, or an IdMap that a value was removed from. Every other alert keeps its fingerprints.
 
 **Do two items of a set count as one if they differ only in volatile fields?** They count as two, as they would in a list. So if a change to a volatile field makes two items or two keys equal, the collection loses one, and its fingerprint changes. That's taken to be a change of more than volatile fields.
 
@@ -21,6 +21,7 @@
 - A type that's hashed by its text, its stand-in or its own `encoded` decides what goes in that. Rules 1, 2 and 4 hold for what it gives, and the package can't tell if it left out a field or copied in a volatile one.
 - Adding or removing a volatile field keeps a type's fingerprints. Adding, removing or renaming any other field changes them, even if it's optional and absent. So does making a field optional.
 - Text is compared byte for byte, with no change of case and no Unicode normalization.
-- A Heap of numbers or texts is hashed in the order that it stores them, which can depend on the order they were pushed in.
+- A Heap goes by its items, and not by the function that orders them.
+- An IdMap's ids count, so a value that's removed and added again changes the fingerprint.
 - A type whose fields are public is hashed by them, even if it has a text form, as a date, an IP address and a UUID do.
 - A key's hex digits may be in either case, and may have whitespace around them. The error for a bad key doesn't repeat it.

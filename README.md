@@ -89,8 +89,10 @@ The fingerprint is SipHash-2-4 of the alert's kind, as a piece, and then its val
 | Bool | `b` | `1` or `0` |
 | Duration, Moment, MonotonicTime | `d`, `m`, `o` | Microseconds in decimal: its length, since 1970, or since `distant_past()` |
 | List, slice, array, Deque | `l` | A piece for each item |
-| SortedSet, Heap | `l` | A piece for each item, in the collection's own order. But they're sorted if their type is or holds a record or a variant from outside std, or a type that gives its own `encoded` |
+| Heap | `l` | A piece for each item, sorted |
+| SortedSet | `l` | A piece for each item, in the set's own order. But they're sorted if their type is or holds a record from outside std, or a type that gives its own `encoded` |
 | Set | `s` | A piece for each item, sorted |
 | Map, SortedMap | `k` | A piece for each entry, sorted. An entry is a list of its key and its value |
+| IdMap | `r` | A tuple of two lists. The first has a tuple of each id and its value, in order of `Id.number`, and the second is empty |
 
 A refined or distinct type, a Box, a Frozen or a borrow is hashed as what it holds. A type that hides its fields is hashed as its text if it's `FromText`, or else as its stand-in.

@@ -2,6 +2,7 @@
 
 pub module
 
+import idmap
 import net
 import sorted
 import system
@@ -181,13 +182,33 @@ Map<K: Fingerprinted, V: Fingerprinted> is Fingerprinted {
 sorted.SortedSet<T: Fingerprinted + Key + Ordered + Copy> is Fingerprinted {
   has_own_record = T.has_own_record
 
-  fn encoded(self) -> Encoded { self_ordered<T>(@keys().map(item => item.encoded())) }
+  // Always sorting by bytes would be simpler, but would change fingerprints that teams already
+  // have, as for a SortedSet of ports.
+  fn encoded(self) -> Encoded {
+    items = @keys().map(item => item.encoded())
+    encoding.list(if T.has_own_record { items.sorted() } else { items })
+  }
 }
 
+// The order that it stores its items in depends on the order that they were pushed in.
 Heap<T: Fingerprinted> is Fingerprinted {
   has_own_record = T.has_own_record
 
-  fn encoded(self) -> Encoded { self_ordered<T>(@unordered().map(item => item.encoded())) }
+  fn encoded(self) -> Encoded {
+    encoding.list(@unordered().map(item => item.encoded()).sorted())
+  }
+}
+
+// Its stand-in shows what was removed, and in which order. This is what that would be if nothing
+// had been, so the list of free slots is always empty.
+idmap.IdMap<T: Fingerprinted> is Fingerprinted {
+  has_own_record = T.has_own_record
+
+  fn encoded(self) -> Encoded {
+    ids = @ids().sorted_by(id => id.number())
+    entries = ids.map(id => pair(Fingerprinted.encoded(id), @at(id).encoded()))
+    pair(encoding.list(entries), encoding.list([]))
+  }
 }
 
 every record of Fingerprinted is Fingerprinted {
@@ -260,10 +281,8 @@ Read<T: Fingerprinted> is Fingerprinted {
   fn encoded(self) -> Encoded { T.encoded(self) }
 }
 
-// Encodes the items of a collection that chose their order itself. Sorting every such list would be
-// simpler, but would change fingerprints that teams already have, as for a SortedSet of ports.
-fn self_ordered<T: Fingerprinted>(take items: List<Encoded>) -> Encoded {
-  encoding.list(if T.has_own_record { items.sorted() } else { items })
+fn pair(first: Encoded, second: Encoded) -> Encoded {
+  encoding.record([Field { name: "0", value: first }, Field { name: "1", value: second }])
 }
 
 // A generic type of std's may hold a program's record.

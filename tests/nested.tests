@@ -198,3 +198,28 @@ test "a Heap's order is ignored however deep in its items the records are" {
   expect loses_its_order(lists.map(items => Heap.of(items, (x, y) => x < y)))
   expect loses_its_order([Tree([]), Tree([Tree([])])])
 }
+
+// Whether a SortedSet goes by its items' bytes, which put -1 before -2, and not by its own order.
+fn is_sorted_by_bytes<T: Fingerprinted + Key + Ordered + Copy>(item: T) -> Bool {
+  var set = sorted.SortedSet<(Int, T)>.new()
+  for n in [-2, -1] { _ = set.add((n, item)) }
+  expected: List<(Int, T)> = [(-1, item), (-2, item)]
+  bytes_of(set) == bytes_of(expected)
+}
+
+Printed is Ordered
+Lent is Ordered
+Hidden is Ordered
+Custom is Ordered
+
+test "so is a SortedSet's" {
+  items: List<Probe> = [east]
+  expect is_sorted_by_bytes(east) and is_sorted_by_bytes((east, 1))
+  expect is_sorted_by_bytes(items) and is_sorted_by_bytes<[Probe]>(items)
+  expect is_sorted_by_bytes<[Probe; 1]>([east]) and is_sorted_by_bytes<read List<Probe>>(items)
+  expect is_sorted_by_bytes(Box<Probe>.of(east)) and is_sorted_by_bytes(Frozen<Probe>.of(east))
+  expect is_sorted_by_bytes(Distinct<Probe>(items)) and is_sorted_by_bytes<NonEmpty<Probe>>(items)
+  expect is_sorted_by_bytes(Lent { items }) and is_sorted_by_bytes(Hidden { items })
+  expect is_sorted_by_bytes(Custom { items }) and is_sorted_by_bytes(Printed { probe: east })
+  expect is_sorted_by_bytes(Tree([]))
+}
