@@ -27,9 +27,9 @@ pub trait Fingerprinted reads {
   // Alerts of different kinds are never grouped. If it's none, the kind is the type's full name.
   const kind: Str? = none
 
-  // Whether the type is or holds a record or a variant from outside std. The order that a SortedSet
-  // or a Heap has those in can depend on volatile fields, or on the order of a declaration. The
-  // default is true for a type that gives its own `encoded`.
+  // Whether the type is or holds a record from outside std. The order that a SortedSet has those in
+  // can depend on volatile fields, or on the order of a declaration. Only a type that's Ordered is
+  // asked. The default is true for one that gives its own `encoded`.
   internal const has_own_record: Bool = Self.facts.has_line<Fingerprinted>()
 
   encoded(self) -> Encoded uses nothing
@@ -134,8 +134,6 @@ every Decimal is Fingerprinted {
 }
 
 Optional<T: Fingerprinted> is Fingerprinted {
-  has_own_record = T.has_own_record
-
   fn encoded(self) -> Encoded {
     if self is some(value) { encoding.present(value.encoded()) } else { encoding.absent() }
   }
@@ -160,28 +158,20 @@ Array<T: Fingerprinted, n> is Fingerprinted {
 }
 
 Deque<T: Fingerprinted> is Fingerprinted {
-  has_own_record = T.has_own_record
-
   fn encoded(self) -> Encoded { encoding.list(@map(item => item.encoded())) }
 }
 
 Set<T: Fingerprinted> is Fingerprinted {
-  has_own_record = T.has_own_record
-
   fn encoded(self) -> Encoded { encoding.set(@map(item => item.encoded())) }
 }
 
 Map<K: Fingerprinted, V: Fingerprinted> is Fingerprinted {
-  has_own_record = K.has_own_record or V.has_own_record
-
   fn encoded(self) -> Encoded {
     encoding.map(@map((key, value) => encoding.list([key.encoded(), value.encoded()])))
   }
 }
 
 sorted.SortedSet<T: Fingerprinted + Key + Ordered + Copy> is Fingerprinted {
-  has_own_record = T.has_own_record
-
   // Always sorting by bytes would be simpler, but would change fingerprints that teams already
   // have, as for a SortedSet of ports.
   fn encoded(self) -> Encoded {
@@ -192,8 +182,6 @@ sorted.SortedSet<T: Fingerprinted + Key + Ordered + Copy> is Fingerprinted {
 
 // The order that it stores its items in depends on the order that they were pushed in.
 Heap<T: Fingerprinted> is Fingerprinted {
-  has_own_record = T.has_own_record
-
   fn encoded(self) -> Encoded {
     encoding.list(@unordered().map(item => item.encoded()).sorted())
   }
@@ -202,8 +190,6 @@ Heap<T: Fingerprinted> is Fingerprinted {
 // Its stand-in shows what was removed, and in which order. This is what that would be if nothing
 // had been, so the list of free slots is always empty.
 idmap.IdMap<T: Fingerprinted> is Fingerprinted {
-  has_own_record = T.has_own_record
-
   fn encoded(self) -> Encoded {
     ids = @ids().sorted_by(id => id.number())
     entries = ids.map(id => pair(Fingerprinted.encoded(id), @at(id).encoded()))
@@ -230,8 +216,6 @@ every record of Fingerprinted is Fingerprinted {
 }
 
 every variant of Fingerprinted is Fingerprinted {
-  has_own_record = may_be_own(Self.facts.full_name)
-
   fn encoded(self) -> Encoded {
     _ = has_no_marked_case<Self>
     match self {
