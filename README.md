@@ -41,9 +41,13 @@ A `data` record works as it is. To say more about it, or about a record inside i
 | `skip callback` | The same, for a field whose type can't be hashed, such as a function or a secret |
 | `kind = "disk_full"` | Names the alert's kind (below) |
 | `may read` | Lets the package read private fields. Begin the line with `pub` if other modules fingerprint the type |
-| `fn encoded(self) -> fingerprint.Encoded { Fingerprinted.encoded(@name.lower_ascii()) }` | Hashes another value in the type's place |
+| `fn encoded(self) -> fingerprint.Encoded { Fingerprinted.encoded(@name.lower_ascii()) }` | Hashes another value in the type's place. This needs `pub` in the same way, and an alert with private fields still needs `may read` |
 
 **Alerts of different kinds aren't grouped,** even if they have the same fields. By default, the kind is the type's full name, such as `./src/alerts.DiskFull`, so renaming the type or moving its file starts new groups. Give it a `kind` to keep its fingerprints through that, or to share them with another type or program. Types that give the same kind are grouped by their fields alone.
+
+Two types can come to share a kind without your meaning it:
+- The default kind doesn't name the program. If two programs use one key and each has a `./src/main.Timeout`, give those types kinds of their own.
+- Only the outermost type's kind counts. If `Alert<T>` gives `kind = "alert"`, an `Alert<DiskFull>` and an `Alert<HostDown>` with the same fields are grouped. Write `Alert<T: Fingerprinted> is Fingerprinted { kind = T.kind }` to keep them apart.
 
 ## What's proved, and what's tested
 Proved for any list of field names and encoded values (encoding.stet):

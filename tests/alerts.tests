@@ -66,6 +66,26 @@ test "different types with the same fields aren't grouped" (host: Text) {
   expect Set.of(fingerprints).size == fingerprints.size
 }
 
+data Envelope<Detail> { detail: Detail }
+data Forwarded<Detail> { detail: Detail }
+
+Envelope<Detail: Fingerprinted> is Fingerprinted { kind = "envelope" }
+Forwarded<Detail: Fingerprinted> is Fingerprinted { kind = Detail.kind }
+
+// NOTES.md has an open question about this.
+test "a generic alert's kind is for all of its arguments, unless it passes on theirs" (host: Text) {
+  down = HostDown { host }
+  drift = ClockDrift { host }
+  expect fingerprint.of(Envelope { detail: down }, key)
+    == fingerprint.of(Envelope { detail: drift }, key)
+  expect fingerprint.of(Forwarded { detail: down }, key)
+    != fingerprint.of(Forwarded { detail: drift }, key)
+
+  // These two give the same kind.
+  expect fingerprint.of(Forwarded { detail: DiskFull { host, mount: "/" } }, key)
+    == fingerprint.of(Forwarded { detail: Reordered { note: none, mount: "/", host } }, key)
+}
+
 test "a fingerprint is SipHash-2-4 of all of the hashed bytes" (key_bytes: [u8; 16], host: Text) {
   alert = DiskFull { host, mount: "/".repeat(each(0, 70_000)) }
   expect fingerprint.of(alert, TeamKey.from_bytes(key_bytes))
