@@ -61,6 +61,7 @@ Proved for any list of field names and encoded values (encoding.stet):
 Proved for every value of the type (proved.stet):
 - Two Texts, Strs, Bools, Durations, Moments or MonotonicTimes have the same bytes exactly when they're equal. So do two integers, of any widths.
 - Two F64s have the same bytes exactly when they're equal, or both NaN.
+- Two Heaps of the same Ints have the same bytes, whatever order they're stored in.
 
 A proof can follow the walk over a record's fields only for a type that's given, so these stop at the samples in proved.stet:
 - For an alert with a text, an optional text and two volatile fields, changing the volatile ones or declaring the fields in another order keeps its fingerprint. Changing either other field changes the bytes that are hashed.
@@ -69,7 +70,9 @@ A proof can follow the walk over a record's fields only for a type that's given,
 
 Only tested:
 - Reading the fields, marks and kind of any other type, up to 300 fields, and that different types have different default kinds.
-- That a record's volatile fields and declared order don't matter, and its other fields do, in the other types that can hold it: a slice, an array, a Set, a Map, a SortedSet, a SortedMap, an IdMap, a refined or distinct type, a borrow, a stand-in and a type's own `encoded`.
+- That changing a record's other fields changes the fingerprint of an alert that holds it.
+- That a record's volatile fields and declared order don't matter in the other types that can hold it: a slice, an array, a Set, a Map, a SortedSet, a SortedMap, an IdMap, a refined or distinct type, a borrow, a stand-in and a type's own `encoded`.
+- Apart from what's proved of Heaps above, that the order in which items came and went doesn't matter in a Heap, a set or a map of any sort, and that each item in one counts.
 - The encoding of a Char, Url, Path, Host, Decimal or F32, and of a type that's hashed as its text.
 - That fingerprints stay the same. Each row of the format below is compared byte for byte, and some whole fingerprints with ones that were worked out separately.
 - Reading a key, and that the fingerprint is SipHash-2-4 of the bytes.
