@@ -191,9 +191,14 @@ Heap<T: Fingerprinted> is Fingerprinted {
 // had been, so the list of free slots is always empty.
 idmap.IdMap<T: Fingerprinted> is Fingerprinted {
   fn encoded(self) -> Encoded {
-    ids = @ids().sorted_by(id => id.number())
-    entries = ids.map(id => pair(Fingerprinted.encoded(id), @at(id).encoded()))
-    pair(encoding.list(entries), encoding.list([]))
+    var entries = List<(u64, Encoded)>()
+    for position, value in @values {
+      id = @id_at(position)
+      entries.push((id.number(), pair(Fingerprinted.encoded(id), value.encoded())))
+    }
+
+    entries.sort_by(((number, _)) => number)
+    pair(encoding.list(entries.map(((_, entry)) => entry)), encoding.list([]))
   }
 }
 
