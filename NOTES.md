@@ -1,23 +1,27 @@
 # Notes
 
 ## Open questions about the spec
-**Do two different alert types with the same fields share a fingerprint?** SPEC.md says both that "different alert types never collide by accident" and that "two records with the same non-volatile field names and values have the same fingerprint". For `DiskFull { host }` and `HostDown { host }`, only one can hold. Grouping those two would lose a page, so they're kept apart: each alert has a *kind*, which is hashed with its fields, and the second sentence holds among alerts of one kind. The kind is the type's full name, unless the type gives one of its own. Types that give the same kind are grouped by their fields alone.
+**Should a grouping's rule be refused if it reaches into a skipped field?** The package can't see that field's type, so it can't tell `ignore headers[token]` from a mistake. All of the field is left out already, so any `ignore` at or inside it is allowed and does nothing, and any `only` fails. Refusing those would catch a misspelling, but also a rule that's right.
 
-**Should every alert have to give its kind?** It doesn't have to, since the spec asks for ordinary record types. But the default kind can't name the program, so two programs that share a key and each declare a `./src/main.Timeout` with the same fields have those alerts grouped, and one loses its page. Requiring a kind would make the teams choose, and stop the build of every alert that has none.
-
-**Should the kind of a record inside an alert count?** It doesn't, so that such a type can be renamed or moved. But if a generic `Alert<T>` gives one kind for every T, then alerts whose Ts have the same fields are grouped, even if those give different kinds. Counting the kinds that inner records give would keep those apart, and change the fingerprints of the alerts that hold them.
-
-**May a fingerprint change between versions, where the old one split an alert from its repeats?** Rule 6 says no, but the spec gives rules 1 and 2, and says that the same values have the same fingerprint, so those win. An alert may start a new group once after an upgrade if it has a Heap of two or more items, a SortedSet of two or more that README.md says are sorted by their bytes, or an IdMap that a value was removed from. Every other alert keeps its fingerprints.
-
-**Do two items of a set count as one if they differ only in volatile fields?** They count as two, as they would in a list. So if a change to a volatile field makes two items or two keys equal, the collection loses one, and its fingerprint changes. That's taken to be a change of more than volatile fields, and it can send a second page. Counting them as one would prevent that, but would group an alert about two such items with an alert about one.
+**Which keys are texts?** A map has labels if its keys are a Text or a Str, or a refined or distinct type, a Box, a Frozen or a borrow of one. Other keys don't count, even if they're hashed as text, as a Char, a Url, a Path and a Host are. Allowing those later would change no fingerprint.
 
 ## Rules that must always hold
 1. Reordering the fields in my alert's declaration never changes its fingerprint.
 2. Changing only volatile fields never changes the fingerprint.
 3. An optional field that's absent is never hashed as one that's present, even if that's empty.
 4. Two different sets of fields never produce the same bytes to hash.
-5. Alerts of different types in one program never produce the same bytes to hash, unless I give them the same kind.
+5. In any programs, alerts of two types never produce the same bytes to hash, unless the types have the same kind, whether I gave it or it's their full name.
 6. The same alert and key give the same fingerprint in every run, and in later versions of this package.
+7. Under a grouping, my alert's bytes are exactly those it would have with the ignored fields marked volatile and the left-out labels never put in. So an alert that no rule touches keeps its fingerprint.
+8. Rules 1 to 6 hold under every grouping, for all that it leaves in.
+
+## Decisions
+The owner has settled these.
+- **Different alert types with the same fields aren't grouped,** since that would lose a page. SPEC.md's "two records with the same non-volatile field names and values have the same fingerprint" holds among alerts of one *kind*.
+- **An alert needn't give its kind.** The default is its type's full name, which doesn't name the program. So two programs that share a key, and each declare a `./src/main.Timeout` with the same fields, have those alerts grouped.
+- **The kind of a record inside an alert doesn't count,** so such a type can be renamed or moved. If a generic `Alert<T>` gives one kind for every T, alerts whose Ts have the same fields are grouped.
+- **Rules 1 and 2 win over rule 6, where an old version split an alert from its repeats.** An alert may start a new group once after an upgrade from such a version if it has a Heap of two or more items, a SortedSet of two or more that README.md says are sorted by their bytes, or an IdMap that a value was removed from.
+- **Two items of a set count as two, even if they differ only in volatile fields.** If a change to a volatile field makes two items or two keys equal, the collection loses one, and its fingerprint changes.
 
 ## Other rules
 - Only the outermost record's kind counts. The type names of the values inside it don't.
@@ -31,3 +35,10 @@
 - An IdMap's ids count, so a value that's removed and added again changes the fingerprint.
 - A type whose fields are public is hashed by them, even if it has a text form, as a date, an IP address and a UUID do.
 - A key's hex digits may be in either case, and may have whitespace around them. The error for a bad key doesn't repeat it.
+- A grouping's mistakes show when it's read, with the first bad line's number, and never when an alert arrives.
+- In a grouping, whitespace is Unicode's, so a no-break space counts. A path has none around its dots. A comment may be indented, but can't follow a rule.
+- `only` is allowed for a map that another line ignores, and the `ignore` wins.
+- A path never enters a map's keys. If the first map after its last name has other keys than texts, giving labels is a mistake, even if that map's values have labels.
+- To a path, an IdMap is a collection of its values, and not a map. Its ids always count.
+- If a grouping leaves out a part of a SortedSet's items, they're sorted by their bytes, since the set's own order could depend on that part.
+- Leaving out an unnamed part doesn't renumber the others.

@@ -142,7 +142,7 @@ test "a SortedSet or a Heap of records is a list of them, sorted by their bytes"
   expect held(each(Holder.sorted_set, :heap), Probe { ..east, attempt: 3 }, west) == expected
 }
 
-// NOTES.md has an open question about this.
+// This is one of the decisions in NOTES.md.
 test "records that differ only in volatile fields each count, even in a set" {
   holder = each(Holder.set, :sorted_set, :heap)
   again = Probe { ..east, attempt: 2 }
