@@ -8,11 +8,15 @@ import sorted
 import system
 import type_parts { Array, Optional, Read, Refused, Slice }
 import ./encoding { Field }
+import ./rule { Target }
+import ./selection { Selection }
 import ./team_key
 
 pub type TeamKey = team_key.TeamKey
 pub type InvalidKey = team_key.InvalidKey
 pub type Encoded = encoding.Encoded
+pub type InvalidGrouping = rule.InvalidGrouping
+pub type Problem = rule.Problem
 
 // A volatile field changes on every firing, and is left out of the fingerprint.
 pub type Mark = volatile
@@ -33,6 +37,15 @@ pub trait Fingerprinted reads {
   internal const has_own_record: Bool = Self.facts.has_line<Fingerprinted>()
 
   encoded(self) -> Encoded uses nothing
+
+  // The rest is for groupings. The defaults are for a type that a path can't enter, such as one
+  // that gives its own `encoded`. A type that gives one of these two has to give the other.
+
+  // Follows a path through the type, with no value at hand.
+  internal path_target(path: [Text]) -> Target fails Problem uses nothing { target_at_end(path) }
+
+  // Returns what `encoded` would, if all that the selection leaves out were volatile or missing.
+  internal encoded_under(self, _selection: Selection) -> Encoded uses nothing { @encoded() }
 }
 
 // Returns the number that an alert shares with its repeats.
@@ -42,7 +55,41 @@ pub fn of<Alert: Fingerprinted + record of Fingerprinted>(alert: Alert, key: Tea
 
 // Returns the bytes that `of` hashes. Compare them to see why two alerts weren't grouped.
 pub fn hashed_bytes<Alert: Fingerprinted + record of Fingerprinted>(alert: Alert) -> List<u8> {
-  encoding.alert(Alert.kind else Alert.facts.full_name, alert.encoded())
+  encoding.alert(kind_of<Alert>(), alert.encoded())
+}
+
+// A team's rules for what counts in the groups of one type of alert. README.md gives their forms.
+pub type Grouping<Alert: Fingerprinted + record of Fingerprinted> { selection: Selection }
+
+// Reads a rule from each line, and fails at the first that's malformed or doesn't fit the type.
+pub fn Grouping.read(text: Str) -> Grouping<Alert> fails InvalidGrouping {
+  var chosen = Selection.everything()
+  for index, line in text.lines() {
+    add_line<Alert>(edit chosen, line) catch problem {
+      fail InvalidGrouping { line: index + 1, problem }
+    }
+  }
+
+  Grouping { selection: chosen }
+}
+
+// Returns the number that an alert shares with its repeats, going by what the grouping leaves in.
+pub fn Grouping.of(self, alert: Alert, key: TeamKey) -> u64 { key.hash(@hashed_bytes(alert)) }
+
+// Returns the bytes that the grouping's `of` hashes.
+pub fn Grouping.hashed_bytes(self, alert: Alert) -> List<u8> {
+  encoding.alert(kind_of<Alert>(), alert.encoded_under(@selection))
+}
+
+fn add_line<Alert: Fingerprinted>(edit chosen: Selection, line: Str) fails Problem {
+  parsed = rule.parse(line) else return
+  target = Alert.path_target(parsed.path)
+  parsed.action.check(target)
+  if not target.is_volatile { chosen.add(parsed.path, parsed.action) }
+}
+
+fn kind_of<Alert: Fingerprinted + record of Fingerprinted>() -> Str {
+  Alert.kind else Alert.facts.full_name
 }
 
 Text is Fingerprinted {
@@ -218,6 +265,30 @@ every record of Fingerprinted is Fingerprinted {
 
     encoding.record(fields)
   }
+
+  fn path_target(path: [Text]) -> Target fails Problem {
+    name = path.first() else return Target {}
+    for part<F> in Self {
+      if field_name(part.name, part.index) == name {
+        target = F.path_target(path[1..])
+        return Target { ..target, is_volatile: target.is_volatile or part.note is :volatile }
+      }
+    }
+
+    // A skipped field's type can't be seen, so the rest of the path is taken on trust.
+    if Self.facts.skipped.has(name) { return Target { is_volatile: true } }
+    fail Problem.no_such_part(name)
+  }
+
+  fn encoded_under(self, chosen: Selection) -> Encoded {
+    var fields = List<Field>()
+    for part in Self {
+      if part.note is :volatile { continue }
+      push_unless_ignored(edit fields, field_name(part.name, part.index), self[part], chosen)
+    }
+
+    encoding.record(fields)
+  }
 }
 
 every variant of Fingerprinted is Fingerprinted {
@@ -268,6 +339,25 @@ Read<T: Fingerprinted> is Fingerprinted {
   has_own_record = T.has_own_record
 
   fn encoded(self) -> Encoded { T.encoded(self) }
+}
+
+fn target_at_end(path: [Text]) -> Target fails Problem {
+  if path.first() is some(name) { fail Problem.no_such_part(name) }
+  Target {}
+}
+
+// `chosen` is the selection for the record or the case that has the part.
+fn push_unless_ignored<F: Fingerprinted>(
+  edit fields: List<Field>,
+  take name: Text,
+  value: F,
+  chosen: Selection,
+) {
+  match chosen.part(name) {
+    none => fields.push(Field { name, value: value.encoded() })
+    some(inner) if inner.is_ignored => {}
+    some(inner) => fields.push(Field { name, value: value.encoded_under(inner) })
+  }
 }
 
 fn pair(first: Encoded, second: Encoded) -> Encoded {

@@ -8,15 +8,39 @@ pub type Action = ignore | ignore_labels(List<Pattern>) | only_labels(List<Patte
 
 pub type Pattern = exactly(Text) | starting_with(Text)
 
-pub type Problem = not_a_rule | bad_label(name: Text)
+// What a path leads to in an alert's type.
+pub data Target { is_volatile: Bool = false }
+
+pub type Problem =
+  | not_a_rule
+  | bad_label(name: Text)
+  | no_such_part(name: Text)
+  | no_labels
+  | only_in_volatile
 
 Problem is Shown {
   fn text(self) -> LogLine {
     match self {
       :not_a_rule => "a rule is `ignore PATH`, `ignore PATH[LABELS]` or `only PATH[LABELS]`"
-      :bad_label(name) => "{name} isn't a label's name, which can't be empty or have whitespace, a bracket or an inner *"
+      :bad_label(name) => "the label {name} is empty, or has whitespace, a bracket or an inner *"
+      :no_such_part(name) => "the alert's type has no {name} at that place in the path"
+      :no_labels => "the path doesn't lead to a map with text keys, so it has no labels"
+      :only_in_volatile => "`only` can't bring back the labels of a volatile field"
     }
   }
+}
+
+// Lines are counted from 1, with blank ones and comments.
+pub data InvalidGrouping { line: Int, problem: Problem }
+
+InvalidGrouping is Shown {
+  fn text(self) -> LogLine { "line {@line}: {@problem}" }
+}
+
+// Fails if the action makes no sense for what its path leads to.
+pub fn Action.check(self, target: Target) fails Problem {
+  if self is :only_labels(_) and target.is_volatile { fail Problem.only_in_volatile }
+  if self is not :ignore { fail Problem.no_labels }
 }
 
 // Returns none for a blank line or a comment. Whitespace is Unicode's, since a pasted no-break
