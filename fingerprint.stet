@@ -8,7 +8,7 @@ import sorted
 import system
 import type_parts { Array, Optional, Read, Refused, Slice }
 import ./encoding { Field }
-import ./rule { Target }
+import ./rule { Target, Walk }
 import ./selection { Selection }
 import ./team_key
 
@@ -41,8 +41,8 @@ pub trait Fingerprinted reads {
   // The rest is for groupings. The defaults are for a type that a path can't enter, such as one
   // that gives its own `encoded`. A type that gives one of these two has to give the other.
 
-  // Follows a path through the type, with no value at hand.
-  internal path_target(path: [Text]) -> Target fails Problem uses nothing { target_at_end(path) }
+  // Follows the rest of a path through the type, with no value at hand.
+  internal path_target(walk: Walk) -> Target fails Problem uses nothing { walk.end() }
 
   // Returns what `encoded` would, if all that the selection leaves out were volatile or missing.
   internal encoded_under(self, _selection: Selection) -> Encoded uses nothing { @encoded() }
@@ -83,7 +83,7 @@ pub fn Grouping.hashed_bytes(self, alert: Alert) -> List<u8> {
 
 fn add_line<Alert: Fingerprinted>(edit chosen: Selection, line: Str) fails Problem {
   parsed = rule.parse(line) else return
-  target = Alert.path_target(parsed.path)
+  target = Alert.path_target(Walk { names: parsed.path })
   parsed.action.check(target)
   if not target.is_volatile { chosen.add(parsed.path, parsed.action) }
 }
@@ -184,32 +184,69 @@ Optional<T: Fingerprinted> is Fingerprinted {
   fn encoded(self) -> Encoded {
     if self is some(value) { encoding.present(value.encoded()) } else { encoding.absent() }
   }
+
+  fn path_target(walk: Walk) -> Target fails Problem { T.path_target(walk) }
+
+  fn encoded_under(self, chosen: Selection) -> Encoded {
+    value = self else return encoding.absent()
+    encoding.present(value.encoded_under(chosen))
+  }
 }
 
 Slice<T: Fingerprinted> is Fingerprinted {
   has_own_record = T.has_own_record
 
   fn encoded(self) -> Encoded { encoding.list(@map(item => item.encoded())) }
+
+  fn path_target(walk: Walk) -> Target fails Problem { T.path_target(walk) }
+
+  fn encoded_under(self, chosen: Selection) -> Encoded {
+    encoding.list(@map(item => item.encoded_under(chosen)))
+  }
 }
 
 List<T: Fingerprinted> is Fingerprinted {
   has_own_record = T.has_own_record
 
   fn encoded(self) -> Encoded { encoding.list(@map(item => item.encoded())) }
+
+  fn path_target(walk: Walk) -> Target fails Problem { T.path_target(walk) }
+
+  fn encoded_under(self, chosen: Selection) -> Encoded {
+    encoding.list(@map(item => item.encoded_under(chosen)))
+  }
 }
 
 Array<T: Fingerprinted, n> is Fingerprinted {
   has_own_record = T.has_own_record
 
   fn encoded(self) -> Encoded { encoding.list(@map(item => item.encoded())) }
+
+  fn path_target(walk: Walk) -> Target fails Problem { T.path_target(walk) }
+
+  fn encoded_under(self, chosen: Selection) -> Encoded {
+    encoding.list(@map(item => item.encoded_under(chosen)))
+  }
 }
 
 Deque<T: Fingerprinted> is Fingerprinted {
   fn encoded(self) -> Encoded { encoding.list(@map(item => item.encoded())) }
+
+  fn path_target(walk: Walk) -> Target fails Problem { T.path_target(walk) }
+
+  fn encoded_under(self, chosen: Selection) -> Encoded {
+    encoding.list(@map(item => item.encoded_under(chosen)))
+  }
 }
 
 Set<T: Fingerprinted> is Fingerprinted {
   fn encoded(self) -> Encoded { encoding.set(@map(item => item.encoded())) }
+
+  fn path_target(walk: Walk) -> Target fails Problem { T.path_target(walk) }
+
+  fn encoded_under(self, chosen: Selection) -> Encoded {
+    encoding.set(@map(item => item.encoded_under(chosen)))
+  }
 }
 
 Map<K: Fingerprinted, V: Fingerprinted> is Fingerprinted {
@@ -225,6 +262,13 @@ sorted.SortedSet<T: Fingerprinted + Key + Ordered + Copy> is Fingerprinted {
     items = @keys().map(item => item.encoded())
     encoding.list(if T.has_own_record { items.sorted() } else { items })
   }
+
+  fn path_target(walk: Walk) -> Target fails Problem { T.path_target(walk) }
+
+  // The set's own order could depend on what's left out, as it could on a volatile field.
+  fn encoded_under(self, chosen: Selection) -> Encoded {
+    encoding.list(@keys().map(item => item.encoded_under(chosen)).sorted())
+  }
 }
 
 // The order that it stores its items in depends on the order that they were pushed in.
@@ -232,21 +276,35 @@ Heap<T: Fingerprinted> is Fingerprinted {
   fn encoded(self) -> Encoded {
     encoding.list(@unordered().map(item => item.encoded()).sorted())
   }
+
+  fn path_target(walk: Walk) -> Target fails Problem { T.path_target(walk) }
+
+  fn encoded_under(self, chosen: Selection) -> Encoded {
+    encoding.list(@unordered().map(item => item.encoded_under(chosen)).sorted())
+  }
 }
 
 // Its stand-in shows what was removed, and in which order. This is what that would be if nothing
 // had been, so the list of free slots is always empty.
 idmap.IdMap<T: Fingerprinted> is Fingerprinted {
-  fn encoded(self) -> Encoded {
-    var entries = List<(u64, Encoded)>()
-    for position, value in @values {
-      id = @id_at(position)
-      entries.push((id.number(), pair(Fingerprinted.encoded(id), value.encoded())))
-    }
+  fn encoded(self) -> Encoded { encoded_id_map(self, value => value.encoded()) }
 
-    entries.sort_by(((number, _)) => number)
-    pair(encoding.list(entries.map(((_, entry)) => entry)), encoding.list([]))
+  fn path_target(walk: Walk) -> Target fails Problem { T.path_target(walk) }
+
+  fn encoded_under(self, chosen: Selection) -> Encoded {
+    encoded_id_map(self, value => value.encoded_under(chosen))
   }
+}
+
+fn encoded_id_map<T: Fingerprinted>(map: idmap.IdMap<T>, encode: fn(T) -> Encoded) -> Encoded {
+  var entries = List<(u64, Encoded)>()
+  for position, value in map.values {
+    id = map.id_at(position)
+    entries.push((id.number(), pair(Fingerprinted.encoded(id), encode(value))))
+  }
+
+  entries.sort_by(((number, _)) => number)
+  pair(encoding.list(entries.map(((_, entry)) => entry)), encoding.list([]))
 }
 
 every record of Fingerprinted is Fingerprinted {
@@ -266,11 +324,11 @@ every record of Fingerprinted is Fingerprinted {
     encoding.record(fields)
   }
 
-  fn path_target(path: [Text]) -> Target fails Problem {
-    name = path.first() else return Target {}
+  fn path_target(walk: Walk) -> Target fails Problem {
+    name = walk.names.first() else return Target {}
     for part<F> in Self {
       if field_name(part.name, part.index) == name {
-        target = F.path_target(path[1..])
+        target = F.path_target(Walk { names: walk.names[1..] })
         return Target { ..target, is_volatile: target.is_volatile or part.note is :volatile }
       }
     }
@@ -308,6 +366,37 @@ every variant of Fingerprinted is Fingerprinted {
       }
     }
   }
+
+  fn path_target(walk: Walk) -> Target fails Problem {
+    case_name = walk.names.first() else return Target {}
+    for case in Self {
+      if case.name != case_name { continue }
+      name = walk.names.get(1) else fail Problem.ends_at_case(case_name)
+      for part<F> in case {
+        if field_name(part.name, part.index) == name {
+          return F.path_target(Walk { names: walk.names[2..] })
+        }
+      }
+
+      fail Problem.no_such_part(name)
+    }
+
+    fail Problem.no_such_part(case_name)
+  }
+
+  fn encoded_under(self, chosen: Selection) -> Encoded {
+    match self {
+      for case(values) => {
+        inner = chosen.part(case.name) else return @encoded()
+        var fields = List<Field>()
+        for part in case {
+          push_unless_ignored(edit fields, field_name(part.name, part.index), values[part], inner)
+        }
+
+        encoding.variant(case.name, fields)
+      }
+    }
+  }
 }
 
 // A refined or distinct type, a Box or a Frozen is hashed as the value that it holds.
@@ -317,6 +406,20 @@ every wrapper of Fingerprinted is Fingerprinted {
 
   fn encoded(self) -> Encoded {
     for part in Self { return self[part].encoded() }
+    panic("a wrapper has one part")
+  }
+
+  fn path_target(walk: Walk) -> Target fails Problem {
+    // A type such as `Tree = distinct List<Tree>` leads back to itself without using up a name.
+    if walk.wrappers.has(Self.facts.full_name) { return walk.end() }
+    var inside = copy walk
+    if Self.facts.nests { inside.wrappers.push(Self.facts.full_name) }
+    for _<F> in Self { return F.path_target(inside) }
+    panic("a wrapper has one part")
+  }
+
+  fn encoded_under(self, chosen: Selection) -> Encoded {
+    for part in Self { return self[part].encoded_under(chosen) }
     panic("a wrapper has one part")
   }
 }
@@ -339,11 +442,10 @@ Read<T: Fingerprinted> is Fingerprinted {
   has_own_record = T.has_own_record
 
   fn encoded(self) -> Encoded { T.encoded(self) }
-}
 
-fn target_at_end(path: [Text]) -> Target fails Problem {
-  if path.first() is some(name) { fail Problem.no_such_part(name) }
-  Target {}
+  fn path_target(walk: Walk) -> Target fails Problem { T.path_target(walk) }
+
+  fn encoded_under(self, chosen: Selection) -> Encoded { T.encoded_under(self, chosen) }
 }
 
 // `chosen` is the selection for the record or the case that has the part.

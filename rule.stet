@@ -8,6 +8,21 @@ pub type Action = ignore | ignore_labels(List<Pattern>) | only_labels(List<Patte
 
 pub type Pattern = exactly(Text) | starting_with(Text)
 
+// How far a path has been followed through an alert's type.
+pub data Walk {
+  // Those that remain.
+  names: [Text],
+
+  // The full names of the self-containing wrappers that were passed since the last name.
+  wrappers: List<Text> = [],
+}
+
+// Ends the walk at a type that it can't enter.
+pub fn Walk.end(self) -> Target fails Problem {
+  if @names.first() is some(name) { fail Problem.no_such_part(name) }
+  Target {}
+}
+
 // What a path leads to in an alert's type.
 pub data Target { is_volatile: Bool = false }
 
@@ -15,6 +30,7 @@ pub type Problem =
   | not_a_rule
   | bad_label(name: Text)
   | no_such_part(name: Text)
+  | ends_at_case(name: Text)
   | no_labels
   | only_in_volatile
 
@@ -24,6 +40,7 @@ Problem is Shown {
       :not_a_rule => "a rule is `ignore PATH`, `ignore PATH[LABELS]` or `only PATH[LABELS]`"
       :bad_label(name) => "the label {name} is empty, or has whitespace, a bracket or an inner *"
       :no_such_part(name) => "the alert's type has no {name} at that place in the path"
+      :ends_at_case(name) => "the path ends at the case {name}, and not at one of its parts"
       :no_labels => "the path doesn't lead to a map with text keys, so it has no labels"
       :only_in_volatile => "`only` can't bring back the labels of a volatile field"
     }

@@ -1,4 +1,4 @@
-import fingerprint { Fingerprinted }
+import fingerprint { Fingerprinted, Grouping }
 
 data Holder<T> { value: T }
 
@@ -7,6 +7,17 @@ Holder<T: Fingerprinted> is Fingerprinted { kind = "holder" }
 // Returns the bytes that are hashed for an alert whose one field holds the value.
 pub fn bytes_of<T: Fingerprinted>(take value: T) -> List<u8> {
   fingerprint.hashed_bytes(Holder { value })
+}
+
+// The same, under a grouping. Its paths begin with `value`.
+pub fn bytes_under<T: Fingerprinted>(rules: Str, take value: T) -> List<u8> {
+  Grouping<Holder<T>>.read(rules).hashed_bytes(Holder { value })
+}
+
+// Returns why a grouping for such an alert is refused, or none if it's read.
+pub fn problem_with<T: Fingerprinted>(rules: Str) -> fingerprint.Problem? {
+  _ = Grouping<Holder<T>>.read(rules) catch e { return e.problem }
+  none
 }
 
 pub fn deque_of<T: Copy>(items: [T]) -> Deque<T> {

@@ -1,0 +1,223 @@
+// What a grouping's path passes through, and where it has to stop.
+import fingerprint { Fingerprinted, Grouping, InvalidGrouping, TeamKey }
+import idmap
+import sorted
+import time
+import ./helpers { bytes_of, bytes_under, deque_of, holding, piece, pieces, problem_with, texts }
+
+// The first field is what orders these. Marked is what a Probe should be under `ignore pod`.
+data Probe { pod: u8, zone: u8 }
+data Marked { pod: u8, zone: u8 }
+
+Probe is Ordered
+Marked is Ordered
+Marked is Fingerprinted { pod as :volatile }
+
+type Distinct<T> = distinct List<T>
+type NonEmpty<T> = List<T> where it.size > 0
+
+type Holder =
+  | optional
+  | list
+  | slice
+  | array
+  | deque
+  | set
+  | sorted_set
+  | heap
+  | id_map
+  | box
+  | frozen
+  | distinct_type
+  | refined_type
+  | borrow
+
+// Returns the bytes, under the rules, of an alert that has the two values in the holder.
+fn held<T: Fingerprinted + Key + Ordered + Copy + Owned>(
+  holder: Holder,
+  rules: Str,
+  a: T,
+  b: T,
+) -> List<u8> {
+  items: List<T> = [a, b]
+  match holder {
+    :optional => bytes_under<List<T?>>(rules, [a, none, b])
+    :list => bytes_under(rules, items)
+    :slice => bytes_under<[T]>(rules, items)
+    :array => bytes_under<[T; 2]>(rules, [a, b])
+    :deque => bytes_under(rules, deque_of(items))
+    :set => bytes_under(rules, Set.of(items))
+    :sorted_set => bytes_under(rules, sorted.SortedSet.of(items))
+    :heap => bytes_under(rules, Heap.of(items, (x, y) => x < y))
+    :id_map => {
+      var map = idmap.IdMap<T>.new()
+      for item in items { _ = map.add(item) }
+      bytes_under(rules, map)
+    }
+    :box => bytes_under(rules, Box.of(items))
+    :frozen => bytes_under(rules, Frozen.of(items))
+    :distinct_type => bytes_under(rules, Distinct<T>(items))
+    :refined_type => bytes_under<NonEmpty<T>>(rules, items)
+    :borrow => bytes_under<read List<T>>(rules, items)
+  }
+}
+
+fn Probe.marked(self) -> Marked { Marked { pod: @pod, zone: @zone } }
+
+test "a field is ignored in each item, as if it were volatile" (a: Probe, b: Probe) {
+  for holder in Holder.all {
+    expect held(holder, "ignore value.pod", a, b) == held(holder, "", a.marked(), b.marked())
+  }
+}
+
+fn without_pods(holder: Holder, a: (u8, u8), b: (u8, u8)) -> List<u8> {
+  held(holder, "ignore value.pod", Probe { pod: a.0, zone: a.1 }, Probe { pod: b.0, zone: b.1 })
+}
+
+test "an ignored field doesn't matter when it orders the items, and the others do" {
+  holder = each(Holder.all)
+  expected = without_pods(holder, (1, 7), (2, 8))
+  expect without_pods(holder, (2, 7), (1, 8)) == expected
+  expect without_pods(holder, (1, 9), (2, 8)) != expected
+  expect without_pods(holder, (1, 7), (2, 9)) != expected
+}
+
+test "items that look alike still count one by one" {
+  item = texts("r", ["zone", "n7"])
+  expect without_pods(:set, (1, 7), (2, 7)) == holding(pieces("s", [item, item]))
+  expect without_pods(each(Holder.sorted_set, :heap), (1, 7), (2, 7))
+    == holding(pieces("l", [item, item]))
+}
+
+test "a SortedSet that keeps its own order loses it if a part of its items is ignored" {
+  expected = holding(pieces("l", [texts("r", ["1", "n80"]), texts("r", ["1", "n443"])]))
+  expect held(:sorted_set, "ignore value.0", (each(1, 3), 80), (2, 443)) == expected
+
+  day = time.Date { year: 2027, month: 1, day: 7 }
+  other = time.Date { year: 2026, month: 2, day: 7 }
+  expect held(:sorted_set, "ignore value.year", day, other)
+    == held(:sorted_set, "ignore value.year", day, time.Date { ..other, year: 2028 })
+}
+
+test "a SortedSet that no rule reaches keeps its own order" {
+  ports = sorted.SortedSet.of([443, 80])
+  expect bytes_under("ignore value.1", (ports, 1))
+    == holding(pieces("r", ["0", texts("l", ["n80", "n443"])]))
+}
+
+test "a mistake shows even where an alert might hold nothing" {
+  expect problem_with<List<Probe?>>("ignore value.pdo") == :no_such_part("pdo")
+  expect problem_with<Probe?>("ignore value.some.0") == :no_such_part("some")
+  expect problem_with<[Probe; 2]>("ignore value.0") == :no_such_part("0")
+  expect problem_with<idmap.IdMap<Probe>>("ignore value.0") == :no_such_part("0")
+}
+
+data Mount { host: Text, mount: Text }
+type Cause = disk(Mount) | nfs(Mount)
+data Storage { cause: Cause }
+
+Storage is Fingerprinted { kind = "storage" }
+
+test "a rule touches only its own case" {
+  key = TeamKey.from_hex("000102030405060708090a0b0c0d0e0f")
+  grouping = Grouping<Storage>.read("ignore cause.disk.0.mount")
+  (cause, expected): (Cause, u64) = each(
+    (:disk(Mount { host: "db1", mount: "/var" }), 0xc273b7d045e687e5),
+    (:disk(Mount { host: "db1", mount: "/tmp" }), 0xc273b7d045e687e5),
+    (:nfs(Mount { host: "db1", mount: "/var" }), 0x51390e5e4f66369a),
+    (:nfs(Mount { host: "db1", mount: "/tmp" }), 0xcd7b306225a3706c),
+  )
+
+  expect grouping.of(Storage { cause }, key) == expected
+  expect Grouping<Storage>.read("ignore cause.disk") fails InvalidGrouping {
+    line: 1,
+    problem: :ends_at_case("disk"),
+  }
+}
+
+type Exit = unknown | timed_out(Text, Int) | killed(signal: u8, by_user: Text)
+
+fn variant(case: Str, values: [Text]) -> List<u8> {
+  holding(concat(["v", piece(case), piece(texts("r", values))]))
+}
+
+test "a case's part can be ignored, and the others keep their names" {
+  rules = "ignore value.timed_out.0\nignore value.killed.by_user"
+  expect bytes_under(rules, Exit.timed_out("dns", 5)) == variant("timed_out", ["1", "n5"])
+  expect bytes_under(rules, Exit.killed(9, "ann")) == variant("killed", ["signal", "n9"])
+  expect bytes_under(rules, Exit.unknown) == variant("unknown", [])
+}
+
+test "a path names a case and then one of its parts" {
+  expect problem_with<Exit>("ignore value.unknown") == :ends_at_case("unknown")
+  expect problem_with<Exit>("ignore value.killed[a]") == :ends_at_case("killed")
+  expect problem_with<Exit>("ignore value.signal") == :no_such_part("signal")
+  expect problem_with<Exit>("ignore value.killed.0") == :no_such_part("0")
+  expect problem_with<Exit>("ignore value.timed_out.signal") == :no_such_part("signal")
+}
+
+data Node { name: Text, children: Children }
+type Children = distinct List<Node>
+type Tree = distinct List<Box<Tree>>
+
+fn chain(a: Str, b: Str, c: Str) -> Node {
+  leaf = Node { name: c, children: Children([]) }
+  Node { name: a, children: Children([Node { name: b, children: Children([leaf]) }]) }
+}
+
+test "in a type that contains itself, a rule touches one level" {
+  rules = "ignore value.children.name"
+  expected = bytes_under(rules, chain("a", "b", "c"))
+  expect bytes_under(rules, chain("a", "x", "c")) == expected
+  expect bytes_under(rules, chain("x", "b", "c")) != expected
+  expect bytes_under(rules, chain("a", "b", "x")) != expected
+  expect problem_with<Node>("ignore value.children.children.children.name") is none
+}
+
+test "a path through a type that's only ever itself comes to an end" {
+  expect problem_with<Tree>("ignore value") is none
+  expect problem_with<Tree>("ignore value.name") == :no_such_part("name")
+  expect problem_with<Tree>("ignore value[name]") == :no_labels
+}
+
+pub type Lent { pod: u8, zone: u8 }
+pub type Printed { pod: u8 }
+pub type Hidden { pod: u8 }
+pub data Custom { pod: u8, zone: u8 }
+
+pub Lent is Fingerprinted { may read }
+
+pub Printed is Shown, FromText {
+  fn text(self) -> Text { "{@pod}" }
+  fn read(_text: Str) -> Printed? { none }
+}
+
+pub Hidden is StandIn {
+  fn stand_in(self) -> Probe { Probe { pod: @pod, zone: 0 } }
+  fn from_stand_in(take probe: Probe) -> Hidden? { Hidden { pod: probe.pod } }
+}
+
+pub Custom is Fingerprinted {
+  fn encoded(self) -> fingerprint.Encoded { Fingerprinted.encoded(Probe { pod: @pod, zone: 0 }) }
+}
+
+expect bytes_under("ignore value.pod", Lent { pod: 1, zone: 2 })
+  == bytes_of(Marked { pod: 1, zone: 2 })
+
+fn is_only_ignored_whole<T: Fingerprinted + Copy>(value: T) -> Bool {
+  problem_with<T>("ignore value.pod") == :no_such_part("pod")
+    and bytes_under("ignore value", value) == piece("holder") + ['r']
+    and bytes_under("", value) == bytes_of(value)
+}
+
+test "a type that's hashed by its text, its stand-in or its own encoding can't be entered" {
+  expect is_only_ignored_whole(Printed { pod: 1 })
+  expect is_only_ignored_whole(Hidden { pod: 1 })
+  expect is_only_ignored_whole(Custom { pod: 1, zone: 2 })
+}
+
+test "nor can an alert that gives its own encoding" {
+  alert = Custom { pod: 1, zone: 2 }
+  expect Grouping<Custom>.read("").hashed_bytes(alert) == fingerprint.hashed_bytes(alert)
+  expect Grouping<Custom>.read("ignore pod") fails InvalidGrouping { line: 1, .. }
+}
