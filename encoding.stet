@@ -29,6 +29,9 @@ pub type Encoded { pub readonly bytes: List<u8> }
 
 Encoded is Ordered
 
+// Returns what follows the tag, which for a text is its UTF-8.
+pub fn Encoded.contents(self) -> [u8] { @bytes[1..] }
+
 pub data Field { name: Text, value: Encoded }
 
 Field is Ordered

@@ -38,8 +38,11 @@ pub trait Fingerprinted reads {
 
   encoded(self) -> Encoded uses nothing
 
-  // The rest is for groupings. The defaults are for a type that a path can't enter, such as one
-  // that gives its own `encoded`. A type that gives one of these two has to give the other.
+  // Whether it's a Text or a Str, or wraps one, so that a map with such keys has labels.
+  internal const is_text: Bool = false
+
+  // These two are for groupings. The defaults are for a type that a path can't enter, such as one
+  // that gives its own `encoded`. A type that gives one of them has to give the other.
 
   // Follows the rest of a path through the type, with no value at hand.
   internal path_target(walk: Walk) -> Target fails Problem uses nothing { walk.end() }
@@ -93,10 +96,14 @@ fn kind_of<Alert: Fingerprinted + record of Fingerprinted>() -> Str {
 }
 
 Text is Fingerprinted {
+  is_text = true
+
   fn encoded(self) -> Encoded { encoding.text(self) }
 }
 
 Str is Fingerprinted {
+  is_text = true
+
   fn encoded(self) -> Encoded { encoding.text(self) }
 }
 
@@ -253,6 +260,32 @@ Map<K: Fingerprinted, V: Fingerprinted> is Fingerprinted {
   fn encoded(self) -> Encoded {
     encoding.map(@map((key, value) => encoding.list([key.encoded(), value.encoded()])))
   }
+
+  fn path_target(walk: Walk) -> Target fails Problem {
+    if walk.names.is_empty() { Target { has_labels: K.is_text } } else { V.path_target(walk) }
+  }
+
+  fn encoded_under(self, chosen: Selection) -> Encoded {
+    for_values = chosen.for_map_values()
+    var entries = List<Encoded>()
+    for key, value in self {
+      name = key.encoded()
+      if K.is_text and not chosen.labels.keeps(name.contents()) { continue }
+      kept = if for_values is some(inner) { value.encoded_under(inner) } else { value.encoded() }
+      entries.push(encoding.list([name, kept]))
+    }
+
+    encoding.map(entries)
+  }
+}
+
+// Its stand-in is a Map. Without this line, a path couldn't enter it.
+sorted.SortedMap<K: Fingerprinted + Key + Ordered + Copy + Owned, V: Fingerprinted + Copy + Owned> is Fingerprinted {
+  fn encoded(self) -> Encoded { @stand_in().encoded() }
+
+  fn path_target(walk: Walk) -> Target fails Problem { Map<K, V>.path_target(walk) }
+
+  fn encoded_under(self, chosen: Selection) -> Encoded { @stand_in().encoded_under(chosen) }
 }
 
 sorted.SortedSet<T: Fingerprinted + Key + Ordered + Copy> is Fingerprinted {
@@ -403,6 +436,7 @@ every variant of Fingerprinted is Fingerprinted {
 every wrapper of Fingerprinted is Fingerprinted {
   // A type that contains itself can't ask its part, which would ask it in turn.
   has_own_record = if Self.facts.nests { true } else { wrapped_has_own_record<Self>() }
+  is_text = if Self.facts.nests { false } else { wrapped_is_text<Self>() }
 
   fn encoded(self) -> Encoded {
     for part in Self { return self[part].encoded() }
@@ -424,7 +458,7 @@ every wrapper of Fingerprinted is Fingerprinted {
   }
 }
 
-// These two are for types with private fields, such as a SortedMap. They come after the
+// These two are for types with private fields, such as a BitSet. They come after the
 // blocks for shapes, so that how a record is saved or printed can't bring back its volatile fields.
 every FromText is Fingerprinted {
   has_own_record = may_be_own(Self.facts.full_name)
@@ -440,6 +474,7 @@ every StandIn of Fingerprinted is Fingerprinted {
 
 Read<T: Fingerprinted> is Fingerprinted {
   has_own_record = T.has_own_record
+  is_text = T.is_text
 
   fn encoded(self) -> Encoded { T.encoded(self) }
 
@@ -479,6 +514,11 @@ fn any_part_has_own_record<R: record of Fingerprinted>() -> Bool {
 
 fn wrapped_has_own_record<W: wrapper of Fingerprinted>() -> Bool {
   for _<F> in W { return F.has_own_record }
+  panic("a wrapper has one part")
+}
+
+fn wrapped_is_text<W: wrapper of Fingerprinted>() -> Bool {
+  for _<F> in W { return F.is_text }
   panic("a wrapper has one part")
 }
 

@@ -24,7 +24,7 @@ pub fn Walk.end(self) -> Target fails Problem {
 }
 
 // What a path leads to in an alert's type.
-pub data Target { is_volatile: Bool = false }
+pub data Target { is_volatile: Bool = false, has_labels: Bool = false }
 
 pub type Problem =
   | not_a_rule
@@ -57,7 +57,7 @@ InvalidGrouping is Shown {
 // Fails if the action makes no sense for what its path leads to.
 pub fn Action.check(self, target: Target) fails Problem {
   if self is :only_labels(_) and target.is_volatile { fail Problem.only_in_volatile }
-  if self is not :ignore { fail Problem.no_labels }
+  if self is not :ignore and not target.has_labels { fail Problem.no_labels }
 }
 
 // Returns none for a blank line or a comment. Whitespace is Unicode's, since a pasted no-break
