@@ -62,7 +62,7 @@ pub fn hashed_bytes<Alert: Fingerprinted + record of Fingerprinted>(alert: Alert
 }
 
 // A team's rules for what counts in the groups of one type of alert. README.md gives their forms.
-pub type Grouping<Alert: Fingerprinted + record of Fingerprinted> { selection: Selection }
+pub type Grouping<Alert: Fingerprinted + record of Fingerprinted> { internal selection: Selection }
 
 // Reads a rule from each line, and fails at the first that's malformed or doesn't fit the type.
 pub fn Grouping.read(text: Str) -> Grouping<Alert> fails InvalidGrouping {
@@ -267,15 +267,12 @@ Map<K: Fingerprinted, V: Fingerprinted> is Fingerprinted {
 
   fn encoded_under(self, chosen: Selection) -> Encoded {
     for_values = chosen.for_map_values()
-    var entries = List<Encoded>()
-    for key, value in self {
+    encoding.map(@filter_map((key, value) => {
       name = key.encoded()
-      if K.is_text and not chosen.labels.keeps(name.contents()) { continue }
+      if K.is_text and not chosen.labels.keeps(name.contents()) { return none }
       kept = if for_values is some(inner) { value.encoded_under(inner) } else { value.encoded() }
-      entries.push(encoding.list([name, kept]))
-    }
-
-    encoding.map(entries)
+      encoding.list([name, kept])
+    }))
   }
 }
 

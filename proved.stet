@@ -1,7 +1,8 @@
 // A proof can only follow the walk over a record's fields for a type that's given, so these laws
 // are about sample alerts. Users of the package can't import this file.
-import ./encoding { Field }
-import ./fingerprint { Fingerprinted, TeamKey }
+import ./encoding { Encoded, Field }
+import ./fingerprint { Fingerprinted, Grouping, TeamKey }
+import ./selection { Selection }
 
 pub data DiskFull { host: Text, fired_at: Moment, mount: Text?, used_percent: F64 }
 pub data Reordered { used_percent: F64, mount: Text?, fired_at: Moment, host: Text }
@@ -93,7 +94,8 @@ pub proof fn the_same_integers_make_the_same_heap(a: Heap<Int>, b: Heap<Int>) {
   permutation_sorted(in_a.sorted(), in_b.sorted(), (x, y) => x < y)
 }
 
-// The rest is about records inside an alert. These two have private fields, in opposite orders.
+// The next part is about records inside an alert. These two have private fields, in opposite
+// orders.
 pub type Probe { attempt: Int, region: Text, port: u16 }
 pub type ReorderedProbe { port: u16, region: Text, attempt: Int }
 
@@ -191,4 +193,104 @@ pub proof fn a_held_record_keeps_the_fingerprint(a: Probe, b: ReorderedProbe, ke
   claim fingerprint.of(unreachable(a), key) == fingerprint.of(unreachable(b), key)
 
   only_stable_fields_of_a_held_record_count(a, b)
+}
+
+// The rest is about groupings. Each law holds for every grouping that could be read.
+
+spec fn leaves_in(chosen: Selection, name: Str) -> Bool {
+  not (chosen.part(name) is some(part) and part.is_ignored)
+}
+
+spec fn field_left_in(chosen: Selection, name: Str, value: Encoded) -> [Field] {
+  if leaves_in(chosen, name) { [Field { name, value }] } else { [] }
+}
+
+pub proof fn a_grouping_never_splits_repeats(
+  grouping: Grouping<DiskFull>,
+  a: DiskFull,
+  b: DiskFull,
+  key: TeamKey,
+) {
+  require if leaves_in(grouping.selection, "host") { a.host == b.host }
+  require if leaves_in(grouping.selection, "mount") { a.mount == b.mount }
+  claim grouping.of(a, key) == grouping.of(b, key)
+}
+
+pub proof fn a_grouping_never_hides_a_field_that_it_leaves_in(
+  grouping: Grouping<DiskFull>,
+  a: DiskFull,
+  b: DiskFull,
+) {
+  require grouping.hashed_bytes(a) == grouping.hashed_bytes(b)
+  claim if leaves_in(grouping.selection, "host") { a.host == b.host }
+  claim if leaves_in(grouping.selection, "mount") { a.mount == b.mount }
+
+  chosen = grouping.selection
+  in_a = field_left_in(chosen, "host", a.host.encoded())
+    + field_left_in(chosen, "mount", a.mount.encoded())
+  in_b = field_left_in(chosen, "host", b.host.encoded())
+    + field_left_in(chosen, "mount", b.mount.encoded())
+  prove a.encoded_under(chosen) == encoding.record(in_a)
+  prove b.encoded_under(chosen) == encoding.record(in_b)
+  encoding.same_bytes_mean_same_kind(
+    "disk_full",
+    a.encoded_under(chosen),
+    "disk_full",
+    b.encoded_under(chosen),
+  )
+  encoding.same_bytes_mean_same_fields(in_a, in_b)
+  permutation_has_same_items(in_a, in_b)
+  if leaves_in(chosen, "host") {
+    prove in_b.has(in_a[0])
+    prove a.host.encoded() == b.host.encoded()
+  }
+
+  if leaves_in(chosen, "mount") {
+    prove in_b.has(in_a[in_a.size - 1])
+    prove a.mount.encoded() == b.mount.encoded()
+  }
+}
+
+pub proof fn declared_order_is_ignored_under_a_grouping(
+  for_a: Grouping<DiskFull>,
+  for_b: Grouping<Reordered>,
+  a: DiskFull,
+  b: Reordered,
+  key: TeamKey,
+) {
+  require identical(for_a.selection, for_b.selection), a.host == b.host, a.mount == b.mount
+  claim for_a.of(a, key) == for_b.of(b, key)
+
+  host = field_left_in(for_a.selection, "host", a.host.encoded())
+  mount = field_left_in(for_a.selection, "mount", a.mount.encoded())
+  prove a.encoded_under(for_a.selection) == encoding.record(host + mount)
+  prove b.encoded_under(for_b.selection) == encoding.record(mount + host)
+  encoding.field_order_is_ignored(host + mount, mount + host)
+}
+
+pub data AnyMount { host: Text, mount: Text? }
+
+AnyMount is Fingerprinted {
+  kind = "disk_full"
+  mount as :volatile
+}
+
+pub proof fn an_ignored_field_is_as_if_volatile(
+  grouping: Grouping<DiskFull>,
+  a: DiskFull,
+  marked: AnyMount,
+) {
+  require leaves_in(grouping.selection, "host"), a.host == marked.host
+  claim grouping.hashed_bytes(a)
+    == if leaves_in(grouping.selection, "mount") {
+      fingerprint.hashed_bytes(a)
+    } else {
+      fingerprint.hashed_bytes(marked)
+    }
+}
+
+// The prover doesn't follow a Map's `filter_map` through code that builds lists.
+pub proof fn left_out_labels_are_as_if_never_put_in(chosen: Selection, all: Map<Text, Text>) {
+  spec kept = all.filter((name, _) => chosen.labels.keeps(name))
+  tested claim Fingerprinted.encoded_under(all, chosen) == Fingerprinted.encoded(kept)
 }

@@ -21,11 +21,13 @@ type Names { exact: Set<List<u8>> = Set(), prefixes: List<Text> = [] }
 pub fn Selection.everything() -> Selection { Selection {} }
 
 pub fn Selection.add(edit self, path: [Text], action: Action) {
-  if path.first() is some(name) {
-    @parts.edit_value(parts => parts.get_or_insert(name, Selection {}).add(path[1..], action))
-    return
-  }
+  name = path.first() else return @apply(action)
 
+  // allow(may-not-terminate): Each call uses up a name, and only a path that the type has gets here.
+  @parts.edit_value(parts => parts.get_or_insert(name, Selection {}).add(path[1..], action))
+}
+
+fn Selection.apply(edit self, action: Action) {
   match action {
     :ignore => @is_ignored = true
     :ignore_labels(patterns) => @labels.ignored.add_all(patterns)
@@ -51,7 +53,19 @@ pub fn Labels.keeps(self, label: [u8]) -> Bool {
 }
 
 fn Names.add_all(edit self, patterns: [Pattern]) {
-  for pattern in patterns {
+  claim every label: List<u8> {
+    @matches(label) == ((old self).matches(label) or is_named(label, patterns))
+  }
+
+  claim @is_empty() == ((old self).is_empty() and patterns.is_empty())
+
+  for done, pattern in patterns {
+    invariant every label: List<u8> {
+      @matches(label) == ((old self).matches(label) or is_named(label, patterns[..done]))
+    }
+
+    invariant @is_empty() == ((old self).is_empty() and done == 0)
+
     match pattern {
       :exactly(name) => @exact.add(copy name.bytes)
       :starting_with(prefix) => @prefixes.push(prefix)
@@ -63,4 +77,34 @@ fn Names.is_empty(self) -> Bool { @exact.is_empty() and @prefixes.is_empty() }
 
 fn Names.matches(self, label: [u8]) -> Bool {
   @exact.has(label) or @prefixes.any(prefix => label.starts_with(prefix))
+}
+
+// The rest is for proofs.
+
+spec fn is_named(label: [u8], patterns: [Pattern]) -> Bool {
+  any pattern in patterns {
+    match pattern {
+      :exactly(name) => label == name.bytes
+      :starting_with(prefix) => prefix.size <= label.size and label[..prefix.size] == prefix.bytes
+    }
+  }
+}
+
+fn labels_from(only: List<Pattern>, more: List<Pattern>, ignored: List<Pattern>) -> Labels {
+  var chosen = Selection.everything()
+  chosen.apply(:only_labels(only))
+  chosen.apply(:ignore_labels(ignored))
+  chosen.apply(:only_labels(more))
+  chosen.labels
+}
+
+pub proof fn only_adds_up_and_ignore_wins(
+  only: List<Pattern>,
+  more: List<Pattern>,
+  ignored: List<Pattern>,
+  label: List<u8>,
+) {
+  spec is_chosen = only.size + more.size == 0 or is_named(label, only) or is_named(label, more)
+  claim labels_from(only, more, ignored).keeps(label)
+    == (is_chosen and not is_named(label, ignored))
 }
