@@ -11,16 +11,17 @@ mkdir src
 cp "$package/package.stet" .
 stet add "$package" monitoring/fingerprint >log 2>&1 || { cat log; exit 1; }
 
-# Builds a program that prints the fingerprint of the alert $1, after the declarations $2.
+# Builds a program that prints the fingerprint of the alert $1, after the declarations $2. If
+# there's a $3, it's the function that's called in place of `fingerprint.of`.
 build() {
   cat >src/main.stet <<END
-import monitoring/fingerprint { Fingerprinted, TeamKey }
+import monitoring/fingerprint { Fingerprinted, Grouping, TeamKey }
 
 $2
 
 fn main() {
   key = TeamKey.from_hex("000102030405060708090a0b0c0d0e0f")
-  Console.print(fingerprint.of($1, key).hex(16))
+  Console.print(${3:-fingerprint.of}($1, key).hex(16))
 }
 END
   stet build src/main.stet --dev -o main >log 2>&1
@@ -33,7 +34,7 @@ give_up() {
 }
 
 expect_fingerprint() {
-  build "$2" "$3" || give_up "This should have been built:"
+  build "$2" "$3" "${4:-}" || give_up "This should have been built:"
   printed=$(./main)
   [ "$printed" = "$1" ] || give_up "This printed $printed, and not $1:"
 }
@@ -59,6 +60,24 @@ expect_fingerprint 7be73dbf1287e10a 'Huge { ids: List.filled_by(1_000_000, i => 
   'data Huge { ids: List<Int> }'
 expect_fingerprint 2d39b606fe7ba2d5 'Wide {}' \
   "data Wide { $(seq 300 | sed 's/.*/f&: Int = &/' | paste -sd, -) }"
+
+# Two programs' types are grouped if they have the same kind, whether that's given or is a full name.
+expect_fingerprint 277bd5df856460df 'Other { job: 1 }' 'data Other { job: Int }
+Other is Fingerprinted { kind = "./src/main.Backup" }'
+expect_fingerprint 0bcb4fbfdaa614dc 'Other { job: 1 }' 'data Other { job: Int }'
+
+# A grouping reaches private fields that are lent, and keeps the default kind.
+expect_fingerprint 277bd5df856460df 'Backup { job: 1, attempt: 2 }' \
+  'pub type Backup { job: Int, attempt: Int }
+Backup is Fingerprinted { may read }' 'Grouping<Backup>.read("ignore attempt").of'
+
+# A million labels, and a line to ignore each. What's left is the owner's crash with service=api.
+expect_fingerprint fd585b0ad6095d41 'Crash { cluster: "eu1", labels: labels() }' \
+  'data Crash { cluster: Text, labels: Map<Text, Text> }
+Crash is Fingerprinted { kind = "pod_crash" }
+fn pods() -> List<Text> { List.filled_by(1_000_000, i => "pod{i}") }
+fn labels() -> Map<Text, Text> { Map.of(pods() + ["service"], name => (name, "api")) }' \
+  'Grouping<Crash>.read(pods().map(name => "ignore labels[{name}]").join("\n")).of'
 
 # A mark on a case, or on one of its values, would do nothing. It's refused even if the alert holds
 # another case.
