@@ -174,6 +174,17 @@ test "in a type that contains itself, a rule touches one level" {
   expect problem_with<Node>("ignore value.children.children.children.name") is none
 }
 
+data Layered {
+  name: Text,
+  refined: NonEmpty<NonEmpty<Layered>>?,
+  own: Distinct<Distinct<Layered>>,
+  frozen: Frozen<List<Frozen<Layered>>>,
+}
+
+test "a wrapper inside another of its sort isn't taken for a loop" {
+  expect problem_with<Layered>("ignore value.{each("refined", "own", "frozen")}.name") is none
+}
+
 test "a path through a type that's only ever itself comes to an end" {
   expect problem_with<Tree>("ignore value") is none
   expect problem_with<Tree>("ignore value.name") == :no_such_part("name")
