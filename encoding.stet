@@ -192,8 +192,6 @@ pub proof fn same_bytes_mean_same_alert(kind_a: Str, a: [Field], kind_b: Str, b:
 pub proof fn same_bytes_mean_same_kind(kind_a: Str, a: Encoded, kind_b: Str, b: Encoded) {
   require alert(kind_a, a) == alert(kind_b, b)
   claim kind_a == kind_b and a == b
-
-  first_piece_is_known(kind_a, a.bytes, kind_b, b.bytes)
 }
 
 pub proof fn same_bytes_mean_same_list(a: [Encoded], b: [Encoded]) {

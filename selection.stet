@@ -59,13 +59,7 @@ fn Names.add_all(edit self, patterns: [Pattern]) {
 
   claim @is_empty() == ((old self).is_empty() and patterns.is_empty())
 
-  for done, pattern in patterns {
-    invariant every label: List<u8> {
-      @matches(label) == ((old self).matches(label) or is_named(label, patterns[..done]))
-    }
-
-    invariant @is_empty() == ((old self).is_empty() and done == 0)
-
+  for pattern in patterns {
     match pattern {
       :exactly(name) => @exact.add(copy name.bytes)
       :starting_with(prefix) => @prefixes.push(prefix)
