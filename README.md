@@ -1,5 +1,5 @@
 # fingerprint
-A Stet package that derives an alert's 64-bit grouping fingerprint from the fields of any record type, so that a flapping disk check sends one page and not fifty. The order of the fields doesn't matter, volatile fields are left out, and an absent optional field differs from an empty one.
+A Stet package that derives an alert's 64-bit grouping fingerprint from the fields of any record type, so that a flapping disk check sends one page and not fifty. The order of the fields doesn't matter, volatile fields are left out, and an absent optional field differs from an empty one. Your team's configuration can leave out more, with a [grouping](#choosing-what-counts-in-a-group).
 
 Add it to your program with `stet add DIR monitoring/fingerprint`, where DIR is this folder. It needs no permissions.
 
@@ -29,6 +29,8 @@ Make a key once, as with `openssl rand -hex 16`, and keep it secret in your team
 |-|-|
 | `fingerprint.of(alert, key)` | Returns the fingerprint, a `u64`. `.hex(16)` writes it as text |
 | `fingerprint.hashed_bytes(alert)` | Returns the bytes that are hashed, to see why two alerts weren't grouped |
+| `Grouping<Alert>.read(text)` | Reads a grouping for that type, or fails with `InvalidGrouping`, which has a `line` and a `problem` |
+| `grouping.of(alert, key)`, `grouping.hashed_bytes(alert)` | The same as the first two, for what the grouping leaves in |
 | `TeamKey.from_hex(text)` | Reads 32 hex digits, or fails with `InvalidKey` |
 | `TeamKey.from_bytes(bytes)` | Makes a key from 16 bytes |
 
@@ -43,11 +45,57 @@ A `data` record works as it is. To say more about it, or about a record inside i
 | `may read` | Lets the package read private fields. Begin the line with `pub` if other modules fingerprint the type |
 | `fn encoded(self) -> fingerprint.Encoded { Fingerprinted.encoded(@name.lower_ascii()) }` | Hashes another value in the type's place. This needs `pub` in the same way, and an alert with private fields still needs `may read` |
 
-**Alerts of different kinds aren't grouped,** even if they have the same fields. By default, the kind is the type's full name, such as `./src/alerts.DiskFull`, so renaming the type or moving its file starts new groups. Give it a `kind` to keep its fingerprints through that, or to share them with another type or program. Types that give the same kind are grouped by their fields alone.
+**Alerts of different kinds aren't grouped,** even if they have the same fields. By default, the kind is the type's full name, such as `./src/alerts.DiskFull`, so renaming the type or moving its file starts new groups. Give it a `kind` to keep its fingerprints through that, or to share them with another type or program. In any programs, types with the same kind are grouped by their fields alone, whether it's given or is their full name.
 
 Two types can come to share a kind without your meaning it:
 - The default kind doesn't name the program. If two programs use one key and each has a `./src/main.Timeout`, give those types kinds of their own.
 - Only the outermost type's kind counts. If `Alert<T>` gives `kind = "alert"`, an `Alert<DiskFull>` and an `Alert<HostDown>` with the same fields are grouped. Write `Alert<T: Fingerprinted> is Fingerprinted { kind = T.kind }` to keep them apart.
+
+## Choosing what counts in a group
+A label that keeps changing, such as a pod's name, starts a new group each time. A *grouping* lets whoever is on call leave it out, without changing the alert's type. Read one for each type when your program starts:
+
+```stet
+import monitoring/fingerprint { Grouping, TeamKey }
+
+data Crash { cluster: Text, labels: Map<Text, Text> }
+
+fn main() {
+  key = TeamKey.from_hex("000102030405060708090a0b0c0d0e0f")
+  grouping = Grouping<Crash>.read("ignore labels[pod, trace_*]")  // from your configuration
+
+  first = Crash { cluster: "eu1", labels: Map.of_pairs([("service", "api"), ("pod", "api-7f9")]) }
+  again = Crash { cluster: "eu1", labels: Map.of_pairs([("service", "api"), ("pod", "api-c22")]) }
+  Console.print("{grouping.of(first, key) == grouping.of(again, key)}")  // true
+}
+```
+
+**Changing a grouping can start new groups,** so alerts that are already open may page once more. An alert's bytes are those it would have with the ignored fields marked volatile and the left-out labels never put in. So one that no rule touches keeps the fingerprint that `fingerprint.of` gives it. The demo reads its grouping from `CRASH_GROUPING`, and uses `ignore labels[pod]` if that's unset or empty.
+
+| Rule | What it leaves out |
+|-|-|
+| `ignore mount` | The field, as if it were volatile |
+| `ignore labels[pod, trace_*]` | Those labels of the map |
+| `only labels[service, team]` | The map's other labels |
+
+Each line has one rule, and their order doesn't matter. Several `only` lines for one map add up, and `ignore` wins over `only`. Blank lines, lines that begin with `#`, and whitespace around words, brackets and commas are ignored. Lines may end in CR LF.
+
+**Labels** are the entries of a Map or a SortedMap whose keys are texts. Names match byte for byte, and a final `*` matches any ending, even none. A name isn't empty, and has no whitespace, comma, square bracket or other `*`. A label that an alert lacks is no error, so a misspelled one isn't noticed.
+
+**A path** reaches inside an alert, as in `source.labels[pod]` or `cause.disk.0.mount`. Its names are those that are hashed: fields, a variant's cases, and `0`, `1` for unnamed parts.
+- It passes through optionals, wrappers, a collection's items and a map's values, and applies to each. Items that then look alike still count one by one.
+- Labels belong to the first map after the last name.
+- A rule touches only its own path, even if the same type appears elsewhere.
+- Any other type that's hashed by its text, its stand-in or its own `encoded` can be ignored whole, but not entered.
+
+**Mistakes** show when the grouping is read, as in "line 3: the alert's type has no lables at that place in the path". Reading fails at the first line that:
+- has none of the three forms, or a bad label name;
+- has a path that the type doesn't, or that ends at a case;
+- gives labels where there's no map with text keys;
+- says `only` of a map that is, or is inside, a volatile or skipped field.
+
+An `ignore` of something that's already left out does nothing. A skipped field's type can't be seen, so what an `ignore` names inside one isn't checked.
+
+A label is looked up once among a map's whole names, but compared with each name that ends in `*`. In a type that contains itself, a path of some hundreds of thousands of names runs out of stack.
 
 ## What's proved, and what's tested
 Proved for any list of field names and encoded values (encoding.stet):
@@ -67,8 +115,14 @@ A proof can follow the walk over a record's fields only for a type that's given,
 - For an alert with a text, an optional text and two volatile fields, changing the volatile ones or declaring the fields in another order keeps its fingerprint. Changing either other field changes the bytes that are hashed.
 - For a record with two private fields and a volatile one, and another that declares them in the opposite order, the bytes are the same exactly when those two fields are. Lists of them have the same bytes exactly when that's so item by item, and Heaps when it's so in some order. A Deque of the first has the bytes of the same list.
 - Swapping one of those records for the other, with any volatile value, keeps the fingerprint of an alert that holds it in a field, an optional, a tuple, a case, a Box and a Frozen.
+- For the first alert above, under any grouping, changing volatile or ignored fields or declaring the fields in another order keeps its fingerprint. Changing a field that's left in changes the bytes, even from absent to empty. Ignoring just its optional field gives the bytes of a type that marks it volatile, and ignoring neither gives the bytes that it has with no grouping.
+
+Proved for any label and any names (selection.stet):
+- Given an `only`, an `ignore` and another `only` for one map, a label is kept exactly when it matches one of the `only`s and not the `ignore`. With no `only`, it's kept exactly when it doesn't match the `ignore`.
 
 Only tested:
+- Reading a grouping's text, finding its mistakes, and taking each rule to the place that its path names, whatever the order of the lines. The proofs about groupings begin after that.
+- That a map under a grouping has the bytes of one that never had the left-out labels, and all that a grouping does inside an optional, a wrapper, a collection, a case or a held record. Drawn rules and alerts are compared with a slow model (tests/model.tests).
 - Reading the fields, marks and kind of any other type, up to 300 fields, and that different types have different default kinds.
 - That changing a record's other fields changes the fingerprint of an alert that holds it.
 - That a record's volatile fields and declared order don't matter in the other types that can hold it: a slice, an array, a Set, a Map, a SortedSet, a SortedMap, an IdMap, a refined or distinct type, a borrow, a stand-in and a type's own `encoded`.
@@ -87,7 +141,7 @@ The fingerprint is SipHash-2-4 of the alert's kind, as a piece, and then its val
 
 | Value | Tag | Contents |
 |-|-|-|
-| Record or tuple | `r` | For each field that isn't volatile, sorted by name, a piece for its name and one for its value. Parts with no names are called `0`, `1` and so on |
+| Record or tuple | `r` | For each field that isn't volatile or ignored, sorted by name, a piece for its name and one for its value. Parts with no names are called `0`, `1` and so on |
 | Variant | `v` | A piece for the case's name, and one for a record of what it holds |
 | Optional | `-` or `+` | Nothing if it's absent, and otherwise its value |
 | Text, Str, Char, Url, Path, Host | `t` | UTF-8 |
@@ -97,7 +151,7 @@ The fingerprint is SipHash-2-4 of the alert's kind, as a piece, and then its val
 | Duration, Moment, MonotonicTime | `d`, `m`, `o` | Microseconds in decimal: its length, since 1970, or since `distant_past()` |
 | List, slice, array, Deque | `l` | A piece for each item |
 | Heap | `l` | A piece for each item, sorted |
-| SortedSet | `l` | A piece for each item, in the set's own order. But they're sorted if their type is or holds a record from outside std, or a type that gives its own `encoded` |
+| SortedSet | `l` | A piece for each item, in the set's own order. But they're sorted if their type is or holds a record from outside std, or a type that gives its own `encoded`, or if a grouping leaves out a part of them |
 | Set | `s` | A piece for each item, sorted |
 | Map, SortedMap | `k` | A piece for each entry, sorted. An entry is a list of its key and its value |
 | IdMap | `r` | A tuple of two lists. The first has a tuple of each id and its value, in order of `Id.number`, and the second is empty |

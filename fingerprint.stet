@@ -48,6 +48,7 @@ pub trait Fingerprinted reads {
   internal path_target(walk: Walk) -> Target fails Problem uses nothing { walk.end() }
 
   // Returns what `encoded` would, if all that the selection leaves out were volatile or missing.
+  // Inside an alert, it's only called where a rule reaches, and `encoded` does the rest.
   internal encoded_under(self, _selection: Selection) -> Encoded uses nothing { @encoded() }
 }
 
