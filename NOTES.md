@@ -1,9 +1,7 @@
 # Notes
 
 ## Open questions about the spec
-**Should a grouping's rule be refused if it reaches into a skipped field?** The package can't see that field's type, so it can't tell `ignore headers[token]` from a mistake. All of the field is left out already, so any `ignore` at or inside it is allowed and does nothing, and any `only` fails. Refusing those would catch a misspelling, but also a rule that's right.
-
-**Which keys are texts?** A map has labels if its keys are a Text or a Str, or a refined or distinct type, a Box, a Frozen or a borrow of one. Other keys don't count, even if they're hashed as text, as a Char, a Url, a Path and a Host are. Allowing those later would change no fingerprint.
+**May a SortedSet start a new group once, when a record takes the place of a tuple in its items?** It can today, even with the former names `0` and `1`. A SortedSet of tuples is hashed in the set's own order, and one of records is sorted by bytes, since their own order depends on how their fields are declared (rule 1). Those orders differ, as for `("aa", 1)` and `("b", 1)`. I took that to be more than a renaming, and so outside rule 9. Keeping the tuple there keeps the groups.
 
 ## Rules that must always hold
 1. Reordering the fields in my alert's declaration never changes its fingerprint.
@@ -14,6 +12,7 @@
 6. The same alert and key give the same fingerprint in every run, and in later versions of this package.
 7. Under a grouping, my alert's bytes are exactly those it would have with the ignored fields marked volatile and the left-out labels never put in. So an alert that no rule touches keeps its fingerprint.
 8. Rules 1 to 6 hold under every grouping, for all that it leaves in.
+9. If I only rename fields or cases, and give their former names, every alert has exactly the bytes that it had before, with no grouping and under any that could be read before.
 
 ## Decisions
 The owner has settled these.
@@ -22,13 +21,18 @@ The owner has settled these.
 - **The kind of a record inside an alert doesn't count,** so such a type can be renamed or moved. If a generic `Alert<T>` gives one kind for every T, alerts whose Ts have the same fields are grouped.
 - **Rules 1 and 2 win over rule 6, where an old version split an alert from its repeats.** An alert may start a new group once after an upgrade from such a version if it has a Heap of two or more items, a SortedSet of two or more that README.md says are sorted by their bytes, or an IdMap that a value was removed from.
 - **Two items of a set count as two, even if they differ only in volatile fields.** If a change to a volatile field makes two items or two keys equal, the collection loses one, and its fingerprint changes.
+- **A grouping's rule may reach into a skipped field.** The package can't see that field's type, and all of it is left out already. So any `ignore` at or inside it is allowed and does nothing, and any `only` fails.
+- **A map has labels if its keys are a Text or a Str,** or a refined or distinct type, a Box, a Frozen or a borrow of one. Other keys don't count, even if they're hashed as text, as a Char, a Url, a Path and a Host are.
 
 ## Other rules
 - Only the outermost record's kind counts. The type names of the values inside it don't.
 - A record inside an alert has its own volatile fields. Marking a variant's case as volatile stops the build.
 - A type that's hashed by its text, its stand-in or its own `encoded` decides what goes in that. Rules 1, 2 and 4 hold for what it gives, and the package can't tell if it left out a field or copied in a volatile one.
 - A library's stand-in may show how a value was reached. Two `math.ExactSum`s with the same total can have different fingerprints, so put the sum's `value()` in an alert.
-- Adding or removing a volatile field keeps a type's fingerprints. Adding, removing or renaming any other field changes them, even if it's optional and absent. So does making a field optional.
+- Adding or removing a volatile field keeps a type's fingerprints. Adding or removing any other field changes them, even if it's optional and absent. So does making a field optional, or renaming it without giving its former name.
+- Two fields of a record, or two cases of a variant, can't be hashed under one name, since different alerts would then have the same bytes (rule 4). That stops the build. They may swap names.
+- A former name may be the present name of a volatile or skipped field. In a path, it then means the field that's hashed.
+- A volatile or skipped field can't give a former name, nor can a case's part. A grouping that names one has to change when it's renamed.
 - Text is compared byte for byte, with no change of case and no Unicode normalization.
 - A Path goes by its `display()`, so every invalid Path is hashed alike.
 - A Heap goes by its items, and not by the function that orders them.
