@@ -18,13 +18,14 @@ pub type Encoded = encoding.Encoded
 pub type InvalidGrouping = rule.InvalidGrouping
 pub type Problem = rule.Problem
 
-// A volatile field changes on every firing, and is left out of the fingerprint.
-pub type Mark = volatile
+// A volatile field changes on every firing, and is left out of the fingerprint. A field or a case
+// that was renamed keeps its groups by giving its former name, which is hashed in its name's place.
+pub type Mark = volatile | formerly(Str)
 
 // An alert, or a value in one. A `data` record meets it if its fields do, and needs a line only to
 // mark fields or to give its kind:
 //
-//     DiskFull is Fingerprinted { fired_at as :volatile }
+//     DiskFull is Fingerprinted { fired_at as :volatile, node as :formerly("host") }
 pub trait Fingerprinted reads {
   note Mark
 
@@ -349,7 +350,8 @@ every record of Fingerprinted is Fingerprinted {
     var fields = List<Field>()
     for part in Self {
       if part.note is :volatile { continue }
-      fields.push(Field { name: field_name(part.name, part.index), value: self[part].encoded() })
+      name = field_name(hashed_name(part.name, part.note), part.index)
+      fields.push(Field { name, value: self[part].encoded() })
     }
 
     encoding.record(fields)
@@ -358,7 +360,7 @@ every record of Fingerprinted is Fingerprinted {
   fn path_target(walk: Walk) -> Target fails Problem {
     name = walk.names.first() else return Target {}
     for part<F> in Self {
-      if field_name(part.name, part.index) == name {
+      if field_name(hashed_name(part.name, part.note), part.index) == name {
         target = F.path_target(Walk { names: walk.names[1..] })
         return Target { ..target, is_volatile: target.is_volatile or part.note is :volatile }
       }
@@ -373,7 +375,8 @@ every record of Fingerprinted is Fingerprinted {
     var fields = List<Field>()
     for part in Self {
       if part.note is :volatile { continue }
-      push_unless_ignored(edit fields, field_name(part.name, part.index), self[part], chosen)
+      name = field_name(hashed_name(part.name, part.note), part.index)
+      push_unless_ignored(edit fields, name, self[part], chosen)
     }
 
     encoding.record(fields)
@@ -393,7 +396,7 @@ every variant of Fingerprinted is Fingerprinted {
           })
         }
 
-        encoding.variant(case.name, fields)
+        encoding.variant(hashed_name(case.name, case.note), fields)
       }
     }
   }
@@ -401,7 +404,7 @@ every variant of Fingerprinted is Fingerprinted {
   fn path_target(walk: Walk) -> Target fails Problem {
     case_name = walk.names.first() else return Target {}
     for case in Self {
-      if case.name != case_name { continue }
+      if hashed_name(case.name, case.note) != case_name { continue }
       name = walk.names.get(1) else fail Problem.ends_at_case(case_name)
       for part<F> in case {
         if field_name(part.name, part.index) == name {
@@ -418,13 +421,13 @@ every variant of Fingerprinted is Fingerprinted {
   fn encoded_under(self, chosen: Selection) -> Encoded {
     match self {
       for case(values) => {
-        inner = chosen.part(case.name) else return @encoded()
+        inner = chosen.part(hashed_name(case.name, case.note)) else return @encoded()
         var fields = List<Field>()
         for part in case {
           push_unless_ignored(edit fields, field_name(part.name, part.index), values[part], inner)
         }
 
-        encoding.variant(case.name, fields)
+        encoding.variant(hashed_name(case.name, case.note), fields)
       }
     }
   }
@@ -518,6 +521,10 @@ fn wrapped_has_own_record<W: wrapper of Fingerprinted>() -> Bool {
 fn wrapped_is_text<W: wrapper of Fingerprinted>() -> Bool {
   for _<F> in W { return F.is_text }
   panic("a wrapper has one part")
+}
+
+fn hashed_name(name: Str, mark: Mark?) -> Str {
+  if mark is :formerly(former) { former } else { name }
 }
 
 // The parts of a tuple have no names, nor do most of a case's, so they go by their positions.

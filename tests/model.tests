@@ -161,6 +161,60 @@ test "any rules, in any order, give the model's bytes" (seed: u64) {
   }
 }
 
+// The same types after a renaming, in which two fields swap their names, and so do two cases.
+data Origin { node: Int, attrs: Map<Text, Int> }
+type Reason = other | nfs(Origin) | disk(Origin, Int)
+
+data Renamed {
+  zones: Map<Text, Int>,
+  origin: Origin?,
+  probes: Heap<Origin>,
+  labels: Map<Text, Origin>,
+  reason: Reason,
+  last: Origin,
+}
+
+Origin is Fingerprinted { node as :formerly("host"), attrs as :formerly("labels") }
+
+Reason is Fingerprinted {
+  other as :formerly("unknown"), nfs as :formerly("disk"), disk as :formerly("nfs")
+}
+
+Renamed is Fingerprinted {
+  kind = "alert"
+  zones as :formerly("labels"), labels as :formerly("zones")
+  origin as :formerly("source"), reason as :formerly("cause")
+  last as :volatile
+}
+
+fn Source.renamed(self) -> Origin { Origin { node: @host, attrs: @labels } }
+
+fn Alert.renamed(self) -> Renamed {
+  Renamed {
+    zones: @labels,
+    origin: @source?.renamed(),
+    probes: Heap.of(@probes.unordered().map(probe => probe.renamed()), (a, b) => a.node < b.node),
+    labels: Map.of_pairs(@zones.map((name, zone) => (name, zone.renamed()))),
+    reason: match @cause {
+      :unknown => :other
+      :disk(source) => :nfs(source.renamed())
+      :nfs(source, code) => :disk(source.renamed(), code)
+    },
+    last: @last.renamed(),
+  }
+}
+
+test "after a renaming, an alert has the bytes that it had, under the same rules" (seed: u64) {
+  var rng = random.new(seed)
+  for count in 0..12 {
+    rules = List.filled_by(count, _ => draw_rule(edit rng))
+    grouping = Grouping<Renamed>.read(rules.map(rule => rule.line()).join("\n"))
+    alert = draw_alert(edit rng)
+    expect grouping.hashed_bytes(alert.renamed()) == model_alert(rules, alert)
+    expect fingerprint.hashed_bytes(alert.renamed()) == model_alert([], alert)
+  }
+}
+
 fn bad_line(text: Str) -> Int? {
   _ = Grouping<Alert>.read(text) catch e { return e.line }
   none

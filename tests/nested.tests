@@ -115,6 +115,23 @@ test "the order of a held record's fields doesn't matter" (a: Probe, b: Probe) {
   }
 }
 
+// The new names sort the other way.
+data Renamed { attempt: u8, area: u8, socket: u8 }
+
+Renamed is Ordered
+
+Renamed is Fingerprinted {
+  attempt as :volatile, area as :formerly("region"), socket as :formerly("port")
+}
+
+fn Probe.renamed(self) -> Renamed { Renamed { attempt: @attempt, area: @region, socket: @port } }
+
+test "a held record's fields go by their former names" (a: Probe, b: Probe) {
+  for holder in Holder.all {
+    expect held(holder, a, b) == held(holder, a.renamed(), b.renamed())
+  }
+}
+
 test "a held record's volatile fields don't matter" (first: u8, second: u8) {
   for holder in Holder.all {
     expect held(holder, Probe { ..east, attempt: first }, Probe { ..west, attempt: second })

@@ -1,0 +1,132 @@
+// Fields and cases that give their former names. The fingerprints in hex were given by the owner.
+import fingerprint { Fingerprinted, Grouping, InvalidGrouping, TeamKey }
+import sorted
+import ./helpers { bytes_of, bytes_under }
+
+const key = TeamKey.from_hex("000102030405060708090a0b0c0d0e0f")
+
+type Labels = Map<Text, Text>
+
+const attrs: Labels = Map.of_pairs([("service", "api"), ("pod", "api-7f9"), ("trace_id", "41")])
+const fired_at = Moment.epoch()
+
+data Crash { site: Text, attrs: Labels, fired_at: Moment }
+data Reordered { fired_at: Moment, attrs: Labels, site: Text }
+data NoFormerNames { site: Text, attrs: Labels, fired_at: Moment }
+data OwnNames { site: Text, attrs: Labels, fired_at: Moment }
+
+Crash is Fingerprinted {
+  kind = "pod_crash"
+  site as :formerly("cluster"), attrs as :formerly("labels"), fired_at as :volatile
+}
+
+Reordered is Fingerprinted {
+  kind = "pod_crash"
+  site as :formerly("cluster"), attrs as :formerly("labels"), fired_at as :volatile
+}
+
+NoFormerNames is Fingerprinted {
+  kind = "pod_crash"
+  fired_at as :volatile
+}
+
+OwnNames is Fingerprinted {
+  kind = "pod_crash"
+  site as :formerly("site"), attrs as :formerly("attrs"), fired_at as :volatile
+}
+
+const crash_a = Crash { site: "eu1", attrs, fired_at }
+
+test "a renamed field is hashed under its former name, in any declared order" {
+  expect fingerprint.of(crash_a, key) == 0x977fb46c435767c8
+  expect fingerprint.of(Reordered { site: "eu1", attrs, fired_at }, key) == 0x977fb46c435767c8
+  expect fingerprint.of(Crash { ..crash_a, site: "us2" }, key) == 0xfda3ea66358f782d
+}
+
+test "a former name that's the present name changes nothing" {
+  alert = OwnNames { site: "eu1", attrs, fired_at }
+  expect fingerprint.of(NoFormerNames { site: "eu1", attrs, fired_at }, key) == 0x5ecf8ff9de25a708
+  expect fingerprint.of(alert, key) == 0x5ecf8ff9de25a708
+  expect Grouping<OwnNames>.read("ignore attrs[node]").of(alert, key) == 0x5ecf8ff9de25a708
+}
+
+test "a grouping that names the former names goes on working" {
+  expect Grouping<Crash>.read("ignore labels[pod, trace_*]").of(crash_a, key) == 0xfd585b0ad6095d41
+  expect Grouping<Crash>.read("ignore cluster\nonly labels[service]").of(crash_a, key)
+    == 0x16eaf203849b9d39
+}
+
+data Note { attrs: Labels? }
+
+Note is Fingerprinted {
+  kind = "note"
+  attrs as :formerly("labels")
+}
+
+test "a renamed optional that's absent still differs from an empty one" {
+  expect fingerprint.of(Note { attrs: none }, key) == 0x48bacf4aa4feb095
+  expect fingerprint.of(Note { attrs: Labels() }, key) == 0x53798d88682792f8
+  expect fingerprint.of(Note { attrs: Labels.of_pairs([("pod", "a")]) }, key) == 0x8b897482d6d0d3e1
+}
+
+data Folder { host: Text, folder: Text }
+type Cause = local(Folder) | nfs(Folder)
+data Storage { cause: Cause }
+
+Folder is Fingerprinted { folder as :formerly("mount") }
+Cause is Fingerprinted { local as :formerly("disk") }
+Storage is Fingerprinted { kind = "storage" }
+
+test "a renamed case is hashed under its former name, and a path goes by that" {
+  folder = Folder { host: "db1", folder: "/var" }
+  expect fingerprint.of(Storage { cause: :local(folder) }, key) == 0x10ee146f70ed5256
+  expect fingerprint.of(Storage { cause: :nfs(folder) }, key) == 0x51390e5e4f66369a
+
+  alert = Storage { cause: :local(Folder { ..folder, folder: each("/var", "/tmp") }) }
+  expect Grouping<Storage>.read("ignore cause.disk.0.mount").of(alert, key) == 0xc273b7d045e687e5
+}
+
+data Ends<T> { near: T, far: T }
+data LinkDown<T> { ends: T }
+
+Ends<T: Fingerprinted> is Fingerprinted { near as :formerly("0"), far as :formerly("1") }
+LinkDown<T: Fingerprinted> is Fingerprinted { kind = "link_down" }
+
+test "a record can take a tuple's place" {
+  expect fingerprint.of(LinkDown { ends: ("db1", "db2") }, key) == 0xc83e0291cc317dc7
+  expect fingerprint.of(LinkDown { ends: Ends { near: "db1", far: "db2" } }, key)
+    == 0xc83e0291cc317dc7
+  expect fingerprint.of(LinkDown { ends: Ends { near: "db2", far: "db1" } }, key)
+    == 0x9b1078d269ec73ab
+  expect bytes_under("ignore value.0", Ends { near: 1, far: 2 })
+    == bytes_under("ignore value.0", (3, 2))
+}
+
+Ends is Ordered
+
+// This is the open question in NOTES.md. The tuples' own order would put "aa" first.
+test "a SortedSet of records that took a tuple's place is still sorted by their bytes" {
+  ends: List<Ends<Text>> = [Ends { near: "aa", far: "c" }, Ends { near: "b", far: "c" }]
+  expect bytes_of(sorted.SortedSet.of(ends)) == bytes_of([("b", "c"), ("aa", "c")])
+}
+
+data Origin { labels: Labels, annotations: Labels }
+data Relayed { origin: Origin }
+
+Origin is Fingerprinted { annotations as :volatile }
+
+Relayed is Fingerprinted {
+  kind = "relayed"
+  origin as :formerly("source")
+}
+
+test "a path goes on through a renamed field, whose volatile parts stay so" (annotations: Labels) {
+  labels = Labels.of_pairs([("service", "api"), ("pod", "a")])
+  alert = Relayed { origin: Origin { labels, annotations } }
+  expect fingerprint.of(alert, key) == 0xef180a687733eb6e
+  expect Grouping<Relayed>.read("ignore source.labels[pod]").of(alert, key) == 0xa3496ce2b86c9682
+  expect Grouping<Relayed>.read("only source.annotations[runbook]") fails InvalidGrouping {
+    line: 1,
+    problem: :only_in_volatile,
+  }
+}
