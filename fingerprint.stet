@@ -6,7 +6,7 @@ import idmap
 import net
 import sorted
 import system
-import type_parts { Array, Optional, Read, Refused, Slice }
+import type_parts { Array, Optional, Place, Read, Refused, Slice }
 import ./encoding { Field }
 import ./rule { Target, Walk }
 import ./selection { Selection }
@@ -347,6 +347,7 @@ every record of Fingerprinted is Fingerprinted {
   }
 
   fn encoded(self) -> Encoded {
+    _ = has_valid_field_marks<Self>
     var fields = List<Field>()
     for part in Self {
       if part.note is :volatile { continue }
@@ -358,6 +359,7 @@ every record of Fingerprinted is Fingerprinted {
   }
 
   fn path_target(walk: Walk) -> Target fails Problem {
+    _ = has_valid_field_marks<Self>
     name = walk.names.first() else return Target {}
     for part<F> in Self {
       if field_name(hashed_name(part.name, part.note), part.index) == name {
@@ -385,7 +387,7 @@ every record of Fingerprinted is Fingerprinted {
 
 every variant of Fingerprinted is Fingerprinted {
   fn encoded(self) -> Encoded {
-    _ = has_no_marked_case<Self>
+    _ = has_valid_case_marks<Self>
     match self {
       for case(values) => {
         var fields = List<Field>()
@@ -532,18 +534,55 @@ fn field_name(name: Str, index: Int) -> Text {
   if name.is_empty() { "{index}" } else { name }
 }
 
-// A mark on a case would do nothing, while its author took the case to be left out.
-const has_no_marked_case<V: variant of Fingerprinted>: Bool = refuse_marked_cases<V>()
+// Naming one of these two stops the build if the type's marks are wrong.
+const has_valid_field_marks<R: record of Fingerprinted>: Bool = check_field_marks<R>()
+const has_valid_case_marks<V: variant of Fingerprinted>: Bool = check_case_marks<V>()
 
-fn refuse_marked_cases<V: variant of Fingerprinted>() -> Bool fails Refused {
+fn check_field_marks<R: record of Fingerprinted>() -> Bool fails Refused {
+  var owners = Map<Text, Text>()
+  for part in R {
+    if part.note is :volatile { continue }
+    reserve_name(edit owners, field_name(part.name, part.index), part.note, part.place)
+  }
+
+  true
+}
+
+fn check_case_marks<V: variant of Fingerprinted>() -> Bool fails Refused {
+  var owners = Map<Text, Text>()
   for case in V {
+    // This would do nothing, while its author took the case to be left out.
     if case.note is :volatile {
       fail Refused {
         message: "Only a record's field can be volatile, and `{case.name}` is a case.",
         at: case.place,
       }
     }
+
+    reserve_name(edit owners, case.name, case.note, case.place)
   }
 
   true
+}
+
+// `owners` has each hashed name so far, with the present name of the field or case that has it.
+fn reserve_name(edit owners: Map<Text, Text>, name: Str, mark: Mark?, at: Place?) fails Refused {
+  if mark is :formerly(former) and not is_valid_former_name(former) {
+    fail Refused {
+      message: "The former name of `{name}` must be one or more ASCII letters, digits or underscores.",
+      at,
+    }
+  }
+
+  // If two fields shared a name, swapping their values would leave the bytes as they were.
+  hashed = hashed_name(name, mark)
+  if owners.get(hashed) is some(other) {
+    fail Refused { message: "`{other}` and `{name}` would both be hashed as `{hashed}`.", at }
+  }
+
+  owners[hashed] = name
+}
+
+fn is_valid_former_name(name: Str) -> Bool {
+  not name.is_empty() and name.bytes.all(c => c is 'a'..='z' | 'A'..='Z' | '0'..='9' | '_')
 }

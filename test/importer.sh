@@ -40,7 +40,7 @@ expect_fingerprint() {
 }
 
 expect_refusal() {
-  if build "$2" "$3"; then give_up "This should have been refused:"; fi
+  if build "$2" "$3" "${4:-}"; then give_up "This should have been refused:"; fi
   grep -qF "$1" log || give_up "This should have been refused with: $1"
 }
 
@@ -89,6 +89,38 @@ done
 
 expect_refusal 'no field or case called `code`' "$crash" "$crash_types
 Cause is Fingerprinted { code as :volatile }"
+
+# A former name is checked even if the alert holds no such record or case, and under a grouping too.
+renamed='Crash { site: "eu1", attrs: Map.of_pairs([("service", "api")]) }'
+renamed_types() {
+  echo "data Crash { site: Text, attrs: Map<Text, Text> }
+Crash is Fingerprinted {
+  kind = \"pod_crash\"
+  site as :formerly(\"$1\"), attrs as :formerly(\"labels\")
+}"
+}
+
+expect_fingerprint fd585b0ad6095d41 "$renamed" "$(renamed_types cluster)"
+for former in '' a.b 'a b' café; do
+  for call in fingerprint.of 'Grouping<Crash>.read("").of'; do
+    expect_refusal 'The former name of `site` must be' "$renamed" "$(renamed_types "$former")" "$call"
+  done
+
+  expect_refusal 'The former name of `killed` must be' "$crash" "$crash_types
+Cause is Fingerprinted { killed as :formerly(\"$former\") }"
+done
+
+expect_refusal 'The former name of `far` must be' 'Link { ends: none }' 'data Ends<T> { far: T }
+Ends<T: Fingerprinted> is Fingerprinted { far as :formerly("-1") }
+data Link { ends: Ends<Int>? }'
+
+# Two fields or cases under one name would give different alerts the same bytes.
+expect_refusal '`site` and `attrs` would both be hashed as `labels`' "$renamed" "$(renamed_types labels)"
+expect_refusal '`a` and `b` would both be hashed as `a`' 'Pair { a: 1, b: 2 }' \
+  'data Pair { a: Int, b: Int }
+Pair is Fingerprinted { b as :formerly("a") }'
+expect_refusal '`unknown` and `killed` would both be hashed as `killed`' "$crash" "$crash_types
+Cause is Fingerprinted { unknown as :formerly(\"killed\") }"
 
 # A type whose fields can't be read mustn't be hashed as if it had none.
 expect_refusal 'write `may read`' 'Backup { job: 1 }' "$backup
