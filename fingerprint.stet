@@ -362,10 +362,18 @@ every record of Fingerprinted is Fingerprinted {
     _ = has_valid_field_marks<Self>
     name = walk.names.first() else return Target {}
     for part<F> in Self {
+      if part.note is :volatile { continue }
       if field_name(hashed_name(part.name, part.note), part.index) == name {
-        target = F.path_target(Walk { names: walk.names[1..] })
-        return Target { ..target, is_volatile: target.is_volatile or part.note is :volatile }
+        return F.path_target(Walk { names: walk.names[1..] })
       }
+    }
+
+    // What's left is a renamed field's new name or a volatile field's, and neither is hashed. They
+    // come second, since either may also be another field's former name.
+    for part<F> in Self {
+      if part.name != name { continue }
+      if part.note is :formerly(former) { fail Problem.renamed(name, former) }
+      return Target { ..F.path_target(Walk { names: walk.names[1..] }), is_volatile: true }
     }
 
     // A skipped field's type can't be seen, so the rest of the path is taken on trust.
@@ -415,6 +423,11 @@ every variant of Fingerprinted is Fingerprinted {
       }
 
       fail Problem.no_such_part(name)
+    }
+
+    for case in Self {
+      if case.name != case_name { continue }
+      if case.note is :formerly(former) { fail Problem.renamed(case_name, former) }
     }
 
     fail Problem.no_such_part(case_name)

@@ -30,6 +30,7 @@ pub type Problem =
   | not_a_rule
   | bad_label(name: Text)
   | no_such_part(name: Text)
+  | renamed(name: Text, former: Text)
   | ends_at_case(name: Text)
   | no_labels
   | only_in_volatile
@@ -40,6 +41,7 @@ Problem is Shown {
       :not_a_rule => "a rule is `ignore PATH`, `ignore PATH[LABELS]` or `only PATH[LABELS]`"
       :bad_label(name) => "the label {name} is empty, or has whitespace, a bracket or an inner *"
       :no_such_part(name) => "the alert's type has no {name} at that place in the path"
+      :renamed(name, former) => "a path goes by former names, so write {former} in place of {name}"
       :ends_at_case(name) => "the path ends at the case {name}, and not at one of its parts"
       :no_labels => "the path doesn't lead to a map with text keys, so it has no labels"
       :only_in_volatile => "`only` can't bring back the labels of a volatile field"

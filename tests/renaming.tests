@@ -1,7 +1,7 @@
 // Fields and cases that give their former names. The fingerprints in hex were given by the owner.
 import fingerprint { Fingerprinted, Grouping, InvalidGrouping, TeamKey }
 import sorted
-import ./helpers { bytes_of, bytes_under }
+import ./helpers { bytes_of, bytes_under, problem_with }
 
 const key = TeamKey.from_hex("000102030405060708090a0b0c0d0e0f")
 
@@ -129,4 +129,47 @@ test "a path goes on through a renamed field, whose volatile parts stay so" (ann
     line: 1,
     problem: :only_in_volatile,
   }
+}
+
+fn refusal<Alert: Fingerprinted + record of Fingerprinted>(text: Str) -> Text {
+  _ = Grouping<Alert>.read(text) catch e { return "{e}" }
+  panic("it should have been refused")
+}
+
+test "a path with a new name is refused, and the message gives the name to use" {
+  expect refusal<Crash>("ignore cluster\nignore attrs[pod]")
+    == "line 2: a path goes by former names, so write labels in place of attrs"
+  expect refusal<Storage>("ignore cause.local.0.mount")
+    == "line 1: a path goes by former names, so write disk in place of local"
+}
+
+test "a new name is found anywhere in a path, and other mistakes are as they were" {
+  expect problem_with<Cause>("ignore value.nfs.0.folder") == :renamed("folder", "mount")
+  expect problem_with<Cause>("ignore value.local") == :renamed("local", "disk")
+  expect problem_with<List<Ends<Labels>?>>("only value.far[a]") == :renamed("far", "1")
+  expect problem_with<Cause>("ignore value.disk") == :ends_at_case("disk")
+  expect problem_with<Cause>("ignore value.locla.0") == :no_such_part("locla")
+  expect problem_with<Crash>("ignore value.sight") == :no_such_part("sight")
+}
+
+// In each, the old name has gone to a field that isn't hashed.
+data VolatileFirst { labels: Int, attrs: Labels }
+data VolatileLast { attrs: Labels, labels: Int }
+data Skipped { labels: Int, attrs: Labels }
+data Before { labels: Labels }
+
+VolatileFirst is Fingerprinted { labels as :volatile, attrs as :formerly("labels") }
+VolatileLast is Fingerprinted { labels as :volatile, attrs as :formerly("labels") }
+
+Skipped is Fingerprinted {
+  skip labels
+  attrs as :formerly("labels")
+}
+
+test "a former name wins over a volatile or skipped field of that name" (labels: Int) {
+  rules: Str = each("", "ignore value.labels", "ignore value.labels[pod]", "only value.labels[pod]")
+  expected = bytes_under(rules, Before { labels: attrs })
+  expect bytes_under(rules, VolatileFirst { labels, attrs }) == expected
+  expect bytes_under(rules, VolatileLast { labels, attrs }) == expected
+  expect bytes_under(rules, Skipped { labels, attrs }) == expected
 }
