@@ -195,7 +195,7 @@ pub proof fn a_held_record_keeps_the_fingerprint(a: Probe, b: ReorderedProbe, ke
   only_stable_fields_of_a_held_record_count(a, b)
 }
 
-// The rest is about groupings. Each law holds for every grouping that could be read.
+// The next part is about groupings. Each law holds for every grouping that could be read.
 
 spec fn leaves_in(chosen: Selection, name: Str) -> Bool {
   not (chosen.part(name) is some(part) and part.is_ignored)
@@ -293,4 +293,66 @@ pub proof fn an_ignored_field_is_as_if_volatile(
 pub proof fn left_out_labels_are_as_if_never_put_in(chosen: Selection, all: Map<Text, Text>) {
   spec kept = all.filter((name, _) => chosen.labels.keeps(name))
   tested claim Fingerprinted.encoded_under(all, chosen) == Fingerprinted.encoded(kept)
+}
+
+// The rest is about former names.
+
+pub data Renamed { node: Text, fired_at: Moment, folder: Text?, used_percent: F64 }
+
+Renamed is Fingerprinted {
+  kind = "disk_full"
+  node as :formerly("host"), folder as :formerly("mount")
+  fired_at as :volatile, used_percent as :volatile
+}
+
+pub proof fn renamed_fields_keep_their_bytes(before: DiskFull, after: Renamed) {
+  require before.host == after.node, before.mount == after.folder
+  claim fingerprint.hashed_bytes(after) == fingerprint.hashed_bytes(before)
+}
+
+pub proof fn renamed_fields_keep_their_bytes_under_a_grouping(
+  for_before: Grouping<DiskFull>,
+  for_after: Grouping<Renamed>,
+  before: DiskFull,
+  after: Renamed,
+) {
+  require identical(for_before.selection, for_after.selection)
+  require before.host == after.node, before.mount == after.folder
+  claim for_after.hashed_bytes(after) == for_before.hashed_bytes(before)
+}
+
+// The harm would be a lost page: a new alert that's taken for one from before the renaming.
+pub proof fn a_renaming_never_joins_different_alerts(before: DiskFull, after: Renamed) {
+  require fingerprint.hashed_bytes(after) == fingerprint.hashed_bytes(before)
+  claim before.host == after.node and before.mount == after.folder
+
+  same = DiskFull { ..before, host: after.node, mount: after.folder }
+  renamed_fields_keep_their_bytes(same, after)
+  different_alerts_have_different_bytes(before, same)
+}
+
+pub type Cause = disk(Text) | nfs(Text)
+pub type RenamedCause = local(Text) | nfs(Text)
+
+RenamedCause is Fingerprinted { local as :formerly("disk") }
+
+spec fn renamed_cause(cause: Cause) -> RenamedCause {
+  match cause {
+    :disk(mount) => :local(mount)
+    :nfs(mount) => :nfs(mount)
+  }
+}
+
+pub proof fn a_renamed_case_keeps_its_bytes(before: Cause, chosen: Selection) {
+  claim renamed_cause(before).encoded() == Fingerprinted.encoded(before)
+  claim renamed_cause(before).encoded_under(chosen) == Fingerprinted.encoded_under(before, chosen)
+}
+
+pub data Ends { near: Text, far: Text }
+
+Ends is Fingerprinted { near as :formerly("0"), far as :formerly("1") }
+
+pub proof fn a_record_can_take_the_place_of_a_tuple(before: (Text, Text), after: Ends) {
+  require before.0 == after.near, before.1 == after.far
+  claim after.encoded() == Fingerprinted.encoded(before)
 }
