@@ -326,6 +326,7 @@ pub proof fn a_renaming_never_joins_different_alerts(before: DiskFull, after: Re
   require fingerprint.hashed_bytes(after) == fingerprint.hashed_bytes(before)
   claim before.host == after.node and before.mount == after.folder
 
+  // The new alert has the bytes that it would have had before, and those were its alone.
   same = DiskFull { ..before, host: after.node, mount: after.folder }
   renamed_fields_keep_their_bytes(same, after)
   different_alerts_have_different_bytes(before, same)
