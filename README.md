@@ -1,5 +1,5 @@
 # fingerprint
-A Stet package that derives an alert's 64-bit grouping fingerprint from the fields of any record type, so that a flapping disk check sends one page and not fifty. The order of the fields doesn't matter, volatile fields are left out, and an absent optional field differs from an empty one. Your team's configuration can leave out more, with a [grouping](#choosing-what-counts-in-a-group).
+A Stet package that derives an alert's 64-bit grouping fingerprint from the fields of any record type, so that a flapping disk check sends one page and not fifty. The order of the fields doesn't matter, volatile fields are left out, and an absent optional field differs from an empty one. Your team's configuration can leave out more, with a [grouping](#choosing-what-counts-in-a-group), and a field can be [renamed](#renaming-a-field-or-a-case) without starting new groups.
 
 Add it to your program with `stet add DIR monitoring/fingerprint`, where DIR is this folder. It needs no permissions.
 
@@ -35,12 +35,13 @@ Make a key once, as with `openssl rand -hex 16`, and keep it secret in your team
 | `TeamKey.from_bytes(bytes)` | Makes a key from 16 bytes |
 
 ## Describing an alert
-A `data` record works as it is. To say more about it, or about a record inside it, write `T is Fingerprinted { … }` in its module, with any of these:
+A `data` record works as it is. To say more about it, or about a record or a variant inside it, write `T is Fingerprinted { … }` in its module, with any of these:
 
 | In the braces | What it does |
 |-|-|
 | `fired_at as :volatile` | Leaves the field out |
 | `skip callback` | The same, for a field whose type can't be hashed, such as a function or a secret |
+| `node as :formerly("host")` | Hashes a renamed field or case under its [former name](#renaming-a-field-or-a-case) |
 | `kind = "disk_full"` | Names the alert's kind (below) |
 | `may read` | Lets the package read private fields. Begin the line with `pub` if other modules fingerprint the type |
 | `fn encoded(self) -> fingerprint.Encoded { Fingerprinted.encoded(@name.lower_ascii()) }` | Hashes another value in the type's place. This needs `pub` in the same way, and an alert with private fields still needs `may read` |
@@ -81,7 +82,7 @@ Each line has one rule, and their order doesn't matter. Several `only` lines for
 
 **Labels** are the entries of a Map or a SortedMap whose keys are texts. Names match byte for byte, and a final `*` matches any ending, even none. A name isn't empty, and has no whitespace, comma, square bracket or other `*`. A label that an alert lacks is no error, so a misspelled one isn't noticed.
 
-**A path** reaches inside an alert, as in `source.labels[pod]` or `cause.disk.0.mount`. Its names are those that are hashed: fields, a variant's cases, and `0`, `1` for unnamed parts.
+**A path** reaches inside an alert, as in `source.labels[pod]` or `cause.disk.0.mount`. Its names are those that are hashed: fields and a variant's cases, by their former names if they give any, and `0`, `1` for unnamed parts.
 - It passes through optionals, wrappers, a collection's items and a map's values, and applies to each. Items that then look alike still count one by one.
 - Labels belong to the first map after the last name.
 - A rule touches only its own path, even if the same type appears elsewhere.
@@ -90,12 +91,38 @@ Each line has one rule, and their order doesn't matter. Several `only` lines for
 **Mistakes** show when the grouping is read, as in "line 3: the alert's type has no lables at that place in the path". Reading fails at the first line that:
 - has none of the three forms, or a bad label name;
 - has a path that the type doesn't, or that ends at a case;
+- has a new name in place of a former one, and then the message gives the name to use;
 - gives labels where there's no map with text keys;
 - says `only` of a map that is, or is inside, a volatile or skipped field.
 
 An `ignore` of something that's already left out does nothing. A skipped field's type can't be seen, so what an `ignore` names inside one isn't checked.
 
 A label is looked up once among a map's whole names, but compared with each name that ends in `*`. In a type that contains itself, a path of some hundreds of thousands of names runs out of stack.
+
+## Renaming a field or a case
+Names are hashed, so renaming a field or a variant's case starts new groups, unless its type gives the former name. Here the `Crash` above has had both of its fields renamed, and its fingerprints and its grouping are as they were:
+
+```stet
+import monitoring/fingerprint { Fingerprinted, Grouping, TeamKey }
+
+data Crash { site: Text, attrs: Map<Text, Text> }
+
+Crash is Fingerprinted { site as :formerly("cluster"), attrs as :formerly("labels") }
+
+fn main() {
+  key = TeamKey.from_hex("000102030405060708090a0b0c0d0e0f")
+  grouping = Grouping<Crash>.read("ignore labels[pod, trace_*]")  // `attrs` would be a mistake
+
+  crash = Crash { site: "eu1", attrs: Map.of_pairs([("service", "api"), ("pod", "api-7f9")]) }
+  Console.print(grouping.of(crash, key).hex(16))  // the same as before the renaming
+}
+```
+
+A case gives its former name in the same way, as in `Cause is Fingerprinted { local as :formerly("disk") }`. That name is used wherever the type appears in an alert. If you rename it again, keep the first name.
+- A former name is one or more ASCII letters, digits or underscores, and may be the present name. Any other stops the build, and so do two fields or cases that would be hashed under one name.
+- A record can take a tuple's place, with `near as :formerly("0"), far as :formerly("1")`. **In a SortedSet's items, that can still start a new group,** since records are [sorted by their bytes](#the-bytes-that-are-hashed) and tuples keep the set's own order.
+- A volatile or skipped field can't give a former name, and needs none to keep its fingerprints. But if you rename one, change any grouping that names it.
+- The parts that a case holds can't give one either, so renaming `code` in `exited(code: u8)` starts new groups.
 
 ## What's proved, and what's tested
 Proved for any list of field names and encoded values (encoding.stet):
@@ -116,6 +143,8 @@ A proof can follow the walk over a record's fields only for a type that's given,
 - For a record with two private fields and a volatile one, and another that declares them in the opposite order, the bytes are the same exactly when those two fields are. Lists of them have the same bytes exactly when that's so item by item, and Heaps when it's so in some order. A Deque of the first has the bytes of the same list.
 - Swapping one of those records for the other, with any volatile value, keeps the fingerprint of an alert that holds it in a field, an optional, a tuple, a case, a Box and a Frozen.
 - For the first alert above, under any grouping, changing volatile or ignored fields or declaring the fields in another order keeps its fingerprint. Changing a field that's left in changes the bytes, even from absent to empty. Ignoring just its optional field gives the bytes of a type that marks it volatile, and ignoring neither gives the bytes that it has with no grouping.
+- For the first alert again, and a type that renames its two stable fields and gives their former names, the bytes are the same exactly when those fields are. If they are, that holds under any grouping that leaves the same things out of both.
+- A variant of two cases that each hold a text keeps its bytes when one is renamed and gives its former name, whatever is left out of it. A record of two texts, formerly `0` and `1`, has the bytes of the tuple.
 
 Proved for any label and any names (selection.stet):
 - Given an `only`, an `ignore` and another `only` for one map, a label is kept exactly when it matches one of the `only`s and not the `ignore`. With no `only`, it's kept exactly when it doesn't match the `ignore`.
@@ -123,6 +152,7 @@ Proved for any label and any names (selection.stet):
 Only tested:
 - Reading a grouping's text, finding its mistakes, and taking each rule to the place that its path names, whatever the order of the lines. The proofs about groupings begin after that.
 - That a map under a grouping has the bytes of one that never had the left-out labels, and all that a grouping does inside an optional, a wrapper, a collection, a case or a held record. Drawn rules and alerts are compared with a slow model (tests/model.tests).
+- That a grouping's text means the same after a renaming, and that former names are used in any other type, wherever it's held. A renamed alert is compared with the same slow model.
 - Reading the fields, marks and kind of any other type, up to 300 fields, and that different types have different default kinds.
 - That changing a record's other fields changes the fingerprint of an alert that holds it.
 - That a record's volatile fields and declared order don't matter in the other types that can hold it: a slice, an array, a Set, a Map, a SortedSet, a SortedMap, an IdMap, a refined or distinct type, a borrow, a stand-in and a type's own `encoded`.
@@ -130,14 +160,14 @@ Only tested:
 - The encoding of a Char, Url, Path, Host, Decimal or F32, and of a type that's hashed as its text.
 - That fingerprints stay the same. Each row of the format below is compared byte for byte, and some whole fingerprints with ones that were worked out separately.
 - Reading a key, and that the fingerprint is SipHash-2-4 of the bytes.
-- That the build stops if a variant's case is marked volatile, or if private fields aren't lent (test/importer.sh).
+- That the build stops if a variant's case is marked volatile, if a former name is malformed, if two fields or cases would be hashed under one name, or if private fields aren't lent (test/importer.sh).
 
 No rule relies on a check at run time. Nothing checks an order that your own code chose, so if you sort a List by a volatile field, that field can change the fingerprint. The same goes for a type's text, its stand-in and its own `encoded`.
 
 Different bytes can still hash to the same 64 bits by chance. Among a million groups, the odds that any two do are about 1 in 37 million.
 
 ## The bytes that are hashed
-The fingerprint is SipHash-2-4 of the alert's kind, as a piece, and then its value. A *piece* is some bytes after their length, which takes eight bytes, big-endian. A *value* is a tag and its contents. Sorting is by bytes.
+The fingerprint is SipHash-2-4 of the alert's kind, as a piece, and then its value. A *piece* is some bytes after their length, which takes eight bytes, big-endian. A *value* is a tag and its contents. Sorting is by bytes. A field's or a case's name is its former name, if it gives one.
 
 | Value | Tag | Contents |
 |-|-|-|
