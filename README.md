@@ -143,7 +143,7 @@ A proof can follow the walk over a record's fields only for a type that's given,
 - For a record with two private fields and a volatile one, and another that declares them in the opposite order, the bytes are the same exactly when those two fields are. Lists of them have the same bytes exactly when that's so item by item, and Heaps when it's so in some order. A Deque of the first has the bytes of the same list.
 - Swapping one of those records for the other, with any volatile value, keeps the fingerprint of an alert that holds it in a field, an optional, a tuple, a case, a Box and a Frozen.
 - For the first alert above, under any grouping, changing volatile or ignored fields or declaring the fields in another order keeps its fingerprint. Changing a field that's left in changes the bytes, even from absent to empty. Ignoring just its optional field gives the bytes of a type that marks it volatile, and ignoring neither gives the bytes that it has with no grouping.
-- For the first alert again, and a type that renames its two stable fields and gives their former names, the bytes are the same exactly when those fields are. If they are, that holds under any grouping that leaves the same things out of both.
+- For the first alert again, and a type that renames its two stable fields and gives their former names, the bytes are the same exactly when those fields are. The renaming also keeps the bytes under any grouping, if the same hashed names are left out of both.
 - A variant of two cases that each hold a text keeps its bytes when one is renamed and gives its former name, whatever is left out of it. A record of two texts, formerly `0` and `1`, has the bytes of the tuple.
 
 Proved for any label and any names (selection.stet):
