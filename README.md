@@ -125,44 +125,51 @@ A case gives its former name in the same way, as in `Cause is Fingerprinted { lo
 - The parts that a case holds can't give one either, so renaming `code` in `exited(code: u8)` starts new groups.
 
 ## What's proved, and what's tested
-Proved for any list of field names and encoded values (encoding.stet):
+The package has two halves. One reads an alert's fields and the values inside them, and the other joins what was read into the [bytes that are hashed](#the-bytes-that-are-hashed). The joining is proved for any input. The reading is proved for simple values and a few sample types. **For your own record and variant types, the reading is only tested.**
+
+**Proved of the joining** (encoding.stet), where values count as the same if they have the same bytes:
 - The same fields in any order give the same bytes.
 - Different fields, or a different kind, never give the same bytes.
-- An absent optional never has the bytes of a present one. Two present ones have the same bytes only if their encoded values do.
-- Two cases of a variant have the same bytes only if they have the same name and encoded values.
-- Lists have the same bytes only if they have the same encoded items in the same order. Sets and Maps have the same bytes exactly when they have the same encoded items, in any order.
+- An absent optional differs from every present one. Two present ones match only if their values do.
+- Two cases of a variant match only if their names and their values do.
+- Two lists match only if they have the same items in the same order. Two sets, or two maps, match exactly when they have the same items or entries, in any order.
 - Each sort of value, such as a text, an integer or a list, begins with its own tag.
 
-Proved for every value of the type (proved.stet):
+**Proved of simple values** (proved.stet):
 - Two Texts, Strs, Bools, Durations, Moments or MonotonicTimes have the same bytes exactly when they're equal. So do two integers, of any widths.
 - Two F64s have the same bytes exactly when they're equal, or both NaN.
 - Two Heaps of the same Ints have the same bytes, whatever order they're stored in.
 
-A proof can follow the walk over a record's fields only for a type that's given, so these stop at the samples in proved.stet:
-- For an alert with a text, an optional text and two volatile fields, changing the volatile ones or declaring the fields in another order keeps its fingerprint. Changing either other field changes the bytes that are hashed.
-- For a record with two private fields and a volatile one, and another that declares them in the opposite order, the bytes are the same exactly when those two fields are. Lists of them have the same bytes exactly when that's so item by item, and Heaps when it's so in some order. A Deque of the first has the bytes of the same list.
-- Swapping one of those records for the other, with any volatile value, keeps the fingerprint of an alert that holds it in a field, an optional, a tuple, a case, a Box and a Frozen.
-- For the first alert above, under any grouping, changing volatile or ignored fields or declaring the fields in another order keeps its fingerprint. Changing a field that's left in changes the bytes, even from absent to empty. Ignoring just its optional field gives the bytes of a type that marks it volatile, and ignoring neither gives the bytes that it has with no grouping.
-- For the first alert again, and a type that renames its two stable fields and gives their former names, the bytes are the same exactly when those fields are. The renaming also keeps the bytes under any grouping, if the same hashed names are left out of both.
-- A variant of two cases that each hold a text keeps its bytes when one is renamed and gives its former name, whatever is left out of it. A record of two texts, formerly `0` and `1`, has the bytes of the tuple.
+**Proved of a sample alert** (proved.stet), which has a text, an optional text and two volatile fields:
+- Changing its volatile fields, or declaring its fields in another order, keeps its fingerprint.
+- Changing either of the other fields changes its bytes, even from absent to empty.
+- Under any grouping, both of those hold for the fields that are left in, and changing an ignored field keeps the fingerprint.
+- Ignoring the optional text is the same as marking it volatile. A grouping that ignores neither text changes nothing.
+- Renaming the two texts, and giving their former names, keeps its bytes, with or without a grouping. With no grouping, it's also proved that different alerts stay apart.
 
-Proved for any label and any names (selection.stet):
-- Given an `only`, an `ignore` and another `only` for one map, a label is kept exactly when it matches one of the `only`s and not the `ignore`. With no `only`, it's kept exactly when it doesn't match the `ignore`.
+**Proved of sample values inside an alert** (proved.stet):
+- For a record with three private fields, one of them volatile, the other two both count. The volatile one and the declared order don't.
+- That's still so in a List or a Heap of those records. The items' order counts in the List and not in the Heap. A Deque of them has the bytes of the same List.
+- The volatile field and the declared order don't count when that record is in a field, an optional, a tuple, a case, a Box or a Frozen.
+- A variant of two cases keeps its bytes when one is renamed and gives its former name, with or without a grouping.
+- A record of two texts, formerly `0` and `1`, has the bytes of the tuple.
 
-Only tested:
-- Reading a grouping's text, finding its mistakes, and taking each rule to the place that its path names, whatever the order of the lines. The proofs about groupings begin after that.
-- That a map under a grouping has the bytes of one that never had the left-out labels, and all that a grouping does inside an optional, a wrapper, a collection, a case or a held record. Drawn rules and alerts are compared with a slow model (tests/model.tests).
-- That a grouping's text means the same after a renaming, and that former names are used in any other type, wherever it's held. A renamed alert is compared with the same slow model.
-- Reading the fields, marks and kind of any other type, up to 300 fields, and that different types have different default kinds.
-- That changing a record's other fields changes the fingerprint of an alert that holds it.
-- That a record's volatile fields and declared order don't matter in the other types that can hold it: a slice, an array, a Set, a Map, a SortedSet, a SortedMap, an IdMap, a refined or distinct type, a borrow, a stand-in and a type's own `encoded`.
-- Apart from what's proved of Heaps above, that the order in which items came and went doesn't matter in a Heap, a set or a map of any sort, and that each item in one counts.
-- The encoding of a Char, Url, Path, Host, Decimal or F32, and of a type that's hashed as its text.
+**Proved of choosing labels** (selection.stet), for a map with up to two `only` rules and one `ignore`:
+- A label is chosen exactly when it matches an `only`, if there is one, and doesn't match the `ignore`.
+
+**Only tested:**
+- Reading a grouping's text, finding its mistakes, and taking each rule to the place that its path names, in any order of lines and after a renaming. Every proof about groupings takes that as done.
+- That a map's bytes have just the chosen labels, and all that a grouping does inside an optional, a wrapper, a collection, a case or an inner record. Random rules and alerts are compared with a slow model (tests/model.tests).
+- Reading the fields, marks, former names and kind of any type but the samples, with up to 300 fields. That different types have different default kinds.
+- That nothing is lost on the way to the joining, beyond the samples: each item of a collection, each key and value of a map, a case's name and parts, an optional's value, and an inner record's fields.
+- That a record's volatile fields and declared order don't count when it's in a slice, an array, a Set, a Map, a SortedSet, a SortedMap, an IdMap, a refined or distinct type, a borrow, a stand-in or a type's own `encoded`.
+- That the order in which items came and went doesn't count in any set or map, or in a Heap of other items than those above.
+- The bytes of a Char, Url, Path, Host, Decimal or F32, and of a type that's hashed as its text.
 - That fingerprints stay the same. Each row of the format below is compared byte for byte, and some whole fingerprints with ones that were worked out separately.
 - Reading a key, and that the fingerprint is SipHash-2-4 of the bytes.
-- That the build stops if a variant's case is marked volatile, if a former name is malformed, if two fields or cases would be hashed under one name, or if private fields aren't lent (test/importer.sh).
+- That the build stops if a variant's case is marked volatile, if a former name is malformed, if two fields or cases would be hashed under one name, or if private fields are used without `may read` (test/importer.sh).
 
-No rule relies on a check at run time. Nothing checks an order that your own code chose, so if you sort a List by a volatile field, that field can change the fingerprint. The same goes for a type's text, its stand-in and its own `encoded`.
+No rule relies on a check at run time. Nothing checks what your own code puts in an alert. If you sort a List by a volatile field, that field can change the fingerprint. So it can if you copy it into a type's text, its stand-in or its own `encoded`.
 
 Different bytes can still hash to the same 64 bits by chance. Among a million groups, the odds that any two do are about 1 in 37 million.
 
