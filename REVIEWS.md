@@ -1,5 +1,51 @@
 # Reviews
 
+## 2027-01-07, second review, at 49ee7f8
+One more bug was found. It needs a rare type, but it can lose a page. The code is as it was at the first review, below, so that one's bug is still open too.
+
+### Bug: a `skip` for another library makes a `data` record be hashed as its text
+**Input.** Under the key `000102030405060708090a0b0c0d0e0f`, fingerprint a `Down` for `db1` at port 80, and one at port 443:
+
+```stet
+import server/row_ids
+
+data Target { host: Text, port: Int = 443 }
+
+Target is Shown, FromText {
+  fn text(self) -> Text { @host }
+  fn read(host: Str) -> Target? { Target { host } }
+}
+
+Target is row_ids.Searchable { skip host }
+
+data Down { target: Target }
+
+Down is Fingerprinted { kind = "down" }
+```
+
+**The right answer.** They're `6de0130c6702daea` and `f0f34d3720ed4ec0`, as they are without the `Searchable` line. NOTES.md says that "a type whose fields are public is hashed by them, even if it has a text form", and rule 4 that different fields never give the same bytes. Stopping the build would be safe too, and that's what happens to a `data` record with such a `skip` and no text form.
+
+**What it did.** It's built with no warning, and both are `03f3bf7af1128db1`, since only the text `db1` is hashed. `ignore target.port`, which was read before, fails with "the alert's type has no port at that place in the path". If the text has every field, no alerts are joined, but the record is still hashed as that text, so adding the line starts new groups. A `skip` for a trait of the program's own does the same. Json, Bytes, Csv, Xml and sql.Row can't cause it, since they refuse a `skip` on such a type. Adding `Target is Fingerprinted {}` brings back the right answers.
+
+### For the owner to decide
+Each was seen, and isn't counted as a bug.
+1. **With two copies of this package in a program, marks are dropped with no warning.** Say that a package of shared alerts imports `monitoring/fingerprint`, and has a `DiskFull { host, used }` of kind `disk_full`, whose `used` is volatile. A program that added this package as `ops/fingerprint` gets `af1e68a353f963e1` for `db1` with `used` at 91, and `589b56cc44e33166` at 97, so every firing pages. So does one that added the shared alerts by `--with-its monitoring/fingerprint`, when they came with an older version. With one copy, both are `f7a6f62d604f338f`. To Stet the copies have two traits, and a `data` record meets the other one with no line, so `stet check` and `stet release` pass. Should README.md warn of it, or should an alert need a line?
+2. **A shared package's default kinds have the name that it was added under.** One type is `team/alerts/alerts.Down` in one program and `ops/alerts/alerts.Down` in another, so they aren't grouped. README.md says only that renaming a type or moving its file changes the kind.
+3. **A generic alert's default kind has the compiler's own spelling of its arguments,** such as `std/prelude.Map<text,int>` or `tuple<int,text>`. Rule 6 then depends on later versions of Stet keeping that. Only one version could be tried.
+4. **A `data` record with a `secret` field is hashed as its stand-in, if it has one.** So its other public fields count only if the stand-in has them. That may be wanted, but NOTES.md gives no such exception.
+5. **Adding `may read` to a type that's hashed as its text starts new groups,** since it's then hashed by its fields. README.md doesn't say so.
+6. **An invisible character in an `only` label joins different alerts.** Under `only labels[service]` with a zero-width space after `service`, the crashes of `api` and `web` are one group. It's the first review's mistyped label, but nobody can see this one.
+
+### What else was tried, and held
+- Other targets: all 186 tests pass as JavaScript and as Wasm, so the fixed fingerprints are the same there.
+- Callers: a program that adds the package can be released. Alerts from a package that came with an older version keep their marks if the program keeps its one copy. One grouping gave the same answer to 200 tasks, and to 200,000 calls on threads.
+- Names: fields, methods and a table's column that are called `kind` or `encoded`, and marks on a field called `kind`.
+- Kinds: arguments that are Decimals, refined types, arrays, borrows, sizes or functions all differed.
+- Values: read-only fields, and variants and distinct types that have a text form. Timestamps, cron schedules, networks, and BitSets that were reached in different ways.
+- Groupings: `[*]`, empty lists and names, paths to a map's keys or past a tuple's end, rules inside a volatile record, and paths through several refined types in a type that contains itself.
+- The build stops at a `skip` on a case, a refined record as an alert, a private record that's fingerprinted from another module, and a TeamKey that's printed or put in an alert. Variants and optionals can't be in a SortedSet, so a former name can't reorder one.
+- Size: a variant of 3,000 cases is built in 7 s. A list of ten million bytes takes 0.6 s, and a text of 100 MB 0.15 s.
+
 ## 2027-01-07, at 5823c98
 One bug was found: a grouping that should be read is refused.
 
