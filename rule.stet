@@ -90,6 +90,14 @@ fn parse_labels(text: Str) -> List<Pattern> fails Problem {
 }
 
 fn parse_pattern(name: Str) -> Pattern fails Problem {
+  // A name that isn't what its writer meant matches nothing, so in an `only` it would lose pages.
+  claim if succeeds {
+    every c in name.char_list() {
+      c is not '"' | '\'' | '`' | '“' | '”' | '‘' | '’' | '\0'..='\u{1f}' | '\u{7f}'..='\u{9f}'
+        and not unicode.is_default_ignorable(c)
+    }
+  }
+
   prefix = name.strip_suffix("*")
   if name.is_empty() or has_reserved_char(prefix else name) { fail Problem.bad_label(name) }
   if prefix is some(start) { :starting_with(start) } else { :exactly(name) }

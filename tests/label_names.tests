@@ -38,3 +38,46 @@ test "such characters may be in a comment, around a name as whitespace, or a byt
 test "a misspelled name isn't noticed, so in an `only` it joins different alerts" {
   expect api_and_web("only labels[servcie]") == [0x99921e12523ead22, 0x99921e12523ead22]
 }
+
+// These are written out from Unicode's DerivedCoreProperties.txt, and not asked of a library.
+fn is_invisible(code: Int) -> Bool {
+  code is 0xad | 0x34f | 0x61c | 0x115f..=0x1160 | 0x17b4..=0x17b5 | 0x180b..=0x180f
+    or code is 0x200b..=0x200f | 0x202a..=0x202e | 0x2060..=0x206f | 0x3164 | 0xfe00..=0xfe0f
+    or code is 0xfeff | 0xffa0 | 0xfff0..=0xfff8 | 0x1bca0..=0x1bca3 | 0x1d173..=0x1d17a
+    or code is 0xe0000..=0xe0fff
+}
+
+fn is_control(code: Int) -> Bool { code is 0..=0x1f | 0x7f..=0x9f }
+
+fn is_quotation_mark(c: Char) -> Bool { "\"'`“”‘’".chars.has(c) }
+
+fn misleads(c: Char) -> Bool {
+  is_quotation_mark(c) or is_control(Int(c)) or is_invisible(Int(c))
+}
+
+fn every_char() -> List<Char> {
+  List.filled_by(0x11_0000, code => u32(code)).filter_map(code => Char.of(code))
+}
+
+fn bad_line(text: Str) -> Int? {
+  _ = Grouping<Crash>.read(text) catch e { return e.line }
+  none
+}
+
+test "of all characters, only those, whitespace, a bracket or an inner * make a name bad" {
+  for c in every_char() {
+    is_allowed = not (misleads(c) or c.is_space() or c is '[' | ']' | '*')
+    expect (bad_line("only labels[a{c}b]") is none) == is_allowed
+  }
+}
+
+test "each is refused anywhere in a name, and in any rule" {
+  head: Str = each("only labels", "ignore labels", "ignore annotations", "ignore ctx.labels")
+  for c in every_char().filter(c => misleads(c) and not c.is_space()) {
+    for name in ["{c}", "{c}a", "a{c}", "a{c}b", "{c}*", "a{c}*", "a*{c}", " {c} "] {
+      for list in [name, "{name}, ok", "ok,{name}"] {
+        expect bad_line("ignore cluster\n{head}[{list}]") == 2
+      }
+    }
+  }
+}
