@@ -13,6 +13,7 @@
 7. Under a grouping, my alert's bytes are exactly those it would have with the ignored fields marked volatile and the left-out labels never put in. So an alert that no rule touches keeps its fingerprint.
 8. Rules 1 to 6 hold under every grouping, for all that it leaves in.
 9. If I only rename fields or cases, and give their former names, every alert has exactly the bytes that it had before, with no grouping and under any that could be read before.
+10. A grouping with a quotation mark or an invisible character in a label's name is never read.
 
 ## Decisions
 The owner has settled these.
@@ -41,6 +42,7 @@ The owner has settled these.
 - A key's hex digits may be in either case, and may have whitespace around them. The error for a bad key doesn't repeat it.
 - A grouping's mistakes show when it's read, with the first bad line's number, and never when an alert arrives.
 - In a grouping, whitespace is Unicode's, so a no-break space counts. A path has none around its dots. A comment may be indented, but can't follow a rule.
+- A control character that's also whitespace, such as a tab, is ignored around a label's name, and reported as whitespace inside one.
 - `only` is allowed for a map that another line ignores, and the `ignore` wins.
 - A path never enters a map's keys. If the first map after its last name has other keys than texts, giving labels is a mistake, even if that map's values have labels.
 - To a path, an IdMap is a collection of its values, and not a map. Its ids always count.

@@ -78,9 +78,11 @@ fn main() {
 | `ignore labels[pod, trace_*]` | Those labels of the map |
 | `only labels[service, team]` | The map's other labels |
 
-Each line has one rule, and their order doesn't matter. Several `only` lines for one map add up, and `ignore` wins over `only`. Blank lines, lines that begin with `#`, and whitespace around words, brackets and commas are ignored. Lines may end in CR LF.
+Each line has one rule, and their order doesn't matter. Several `only` lines for one map add up, and `ignore` wins over `only`. Blank lines, lines that begin with `#`, whitespace around words, brackets and commas, and a byte order mark that begins the text are ignored. Lines may end in CR LF.
 
-**Labels** are the entries of a Map or a SortedMap whose keys are texts. Names match byte for byte, and a final `*` matches any ending, even none. A name isn't empty, and has no whitespace, comma, square bracket or other `*`. A label that an alert lacks is no error, so a misspelled one isn't noticed.
+**Labels** are the entries of a Map or a SortedMap whose keys are texts. Names match byte for byte, and a final `*` matches any ending, even none. A name isn't empty, and has no whitespace, comma, square bracket or other `*`. Nor may it have a quotation mark (`"`, `'`, a backtick or `“ ” ‘ ’`), a control character, or an invisible one that Unicode calls default ignorable, such as a zero-width space.
+
+A label that an alert lacks is no error, so a misspelled name isn't noticed. **In an `only`, a misspelled name joins different alerts:** under `only labels[servcie]`, every service's crashes are one group, and only the first pages.
 
 **A path** reaches inside an alert, as in `source.labels[pod]` or `cause.disk.0.mount`. Its names are those that are hashed: fields and a variant's cases, by their former names if they give any, and `0`, `1` for unnamed parts.
 - It passes through optionals, wrappers, a collection's items and a map's values, and applies to each. Items that then look alike still count one by one.
@@ -153,6 +155,9 @@ The package has two halves. One reads an alert's fields and the values inside th
 - The volatile field and the declared order don't count when that record is in a field, an optional, a tuple, a case, a Box or a Frozen.
 - A variant of two cases keeps its bytes when one is renamed and gives its former name, with or without a grouping.
 - A record of two texts, formerly `0` and `1`, has the bytes of the tuple.
+
+**Proved of reading one label's name** (rule.stet):
+- A name that has a quotation mark, a control character or a default ignorable one is refused. That every name in a grouping is read this way, and that good ones are accepted, is only tested, with each Unicode character.
 
 **Proved of choosing labels** (selection.stet), for a map with up to two `only` rules and one `ignore`:
 - A label is chosen exactly when it matches an `only`, if there is one, and doesn't match the `ignore`.

@@ -29,6 +29,9 @@ pub data Target { is_volatile: Bool = false, has_labels: Bool = false }
 pub type Problem =
   | not_a_rule
   | bad_label(name: Text)
+  | quote_in_label(name: Text)
+  | control_in_label(name: Text, found: Char)
+  | invisible_in_label(name: Text, found: Char)
   | no_such_part(name: Text)
   | renamed(name: Text, former: Text)
   | ends_at_case(name: Text)
@@ -40,6 +43,9 @@ Problem is Shown {
     match self {
       :not_a_rule => "a rule is `ignore PATH`, `ignore PATH[LABELS]` or `only PATH[LABELS]`"
       :bad_label(name) => "the label {name} is empty, or has whitespace, a bracket or an inner *"
+      :quote_in_label(name) => "the label {name} has a quotation mark"
+      :control_in_label(name, c) => "the label {name} has a control character, {code_point(c)}"
+      :invisible_in_label(name, c) => "the label {name} has an invisible character, {code_point(c)}"
       :no_such_part(name) => "the alert's type has no {name} at that place in the path"
       :renamed(name, former) => "a path goes by former names, so write {former} in place of {name}"
       :ends_at_case(name) => "the path ends at the case {name}, and not at one of its parts"
@@ -48,6 +54,8 @@ Problem is Shown {
     }
   }
 }
+
+fn code_point(c: Char) -> LogLine { "U+{Int(c).hex(4).upper_ascii()}" }
 
 // Lines are counted from 1, with blank ones and comments.
 pub data InvalidGrouping { line: Int, problem: Problem }
@@ -95,6 +103,16 @@ fn parse_pattern(name: Str) -> Pattern fails Problem {
     every c in name.char_list() {
       c is not '"' | '\'' | '`' | '“' | '”' | '‘' | '’' | '\0'..='\u{1f}' | '\u{7f}'..='\u{9f}'
         and not unicode.is_default_ignorable(c)
+    }
+  }
+
+  for c in name.chars {
+    if c is '"' | '\'' | '`' | '“' | '”' | '‘' | '’' { fail Problem.quote_in_label(name) }
+    if unicode.is_default_ignorable(c) { fail Problem.invisible_in_label(name, c) }
+
+    // A tab is better reported as whitespace, below.
+    if c is '\0'..='\u{1f}' | '\u{7f}'..='\u{9f}' and not c.is_space() {
+      fail Problem.control_in_label(name, c)
     }
   }
 

@@ -20,7 +20,7 @@ test "whitespace around words, brackets and commas is ignored" {
 }
 
 test "a label's name may have any other character, and is kept as it is" {
-  name: Text = each("app.kubernetes.io/name", "Pod", "#1", "e\u{301}", "a=b", "(a)", "only", "\0")
+  name: Text = each("app.kubernetes.io/name", "Pod", "#1", "e\u{301}", "a=b", "(a)", "only")
   expect parse("only m[{name}, {name}*]")
     == Rule { path: ["m"], action: :only_labels([:exactly(name), :starting_with(name)]) }
 }

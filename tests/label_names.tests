@@ -24,6 +24,18 @@ test "reading fails at the line that has such a name" {
   expect Grouping<Crash>.read(text) fails InvalidGrouping { line: 2, .. }
 }
 
+fn refusal(name: Str) -> Text {
+  _ = Grouping<Crash>.read("only labels[{name}]") catch e { return "{e}" }
+  panic("it should have been refused")
+}
+
+test "the message says which sort of character was found" {
+  expect refusal("'trace_*'") == `line 1: the label "'trace_*'" has a quotation mark`
+  expect refusal("a\u{1b}").ends_with(" has a control character, U+001B")
+  expect refusal("a*\u{200b}").ends_with(" has an invisible character, U+200B")
+  expect refusal("a\tb").ends_with(" is empty, or has whitespace, a bracket or an inner *")
+}
+
 test "such characters may be in a comment, around a name as whitespace, or a byte order mark" {
   text: Str = each(
     "only labels[service, café, app.kubernetes.io/name]",
