@@ -66,6 +66,32 @@ expect_fingerprint 277bd5df856460df 'Other { job: 1 }' 'data Other { job: Int }
 Other is Fingerprinted { kind = "./src/main.Backup" }'
 expect_fingerprint 0bcb4fbfdaa614dc 'Other { job: 1 }' 'data Other { job: Int }'
 
+# README.md's advice on generic alerts, as it's worded there, for the wrapper $1 that's called $2.
+wrapper() {
+  echo "data $1<T> { alert: T }"
+  grep -o '`Alert<T: Fingerprinted> is [^`]*`' "$package/README.md" |
+    sed "s/\`//g; s/Alert</$1</; s/\"alert/\"$2/"
+}
+
+wrappers="$(wrapper Firing firing)
+$(wrapper Resolved resolved)"'
+data DiskFull { host: Text = "db1" }
+data HostDown { host: Text = "db1" }
+data NoKind { host: Text = "db1" }
+DiskFull is Fingerprinted { kind = "disk_full" }
+HostDown is Fingerprinted { kind = "host_down" }
+fn count_groups(bytes: [List<u8>], _key: TeamKey) -> u64 { u64(Set.of(bytes).size) }'
+
+# Expects each of the alerts to be in a group of its own.
+expect_apart() {
+  expect_fingerprint "$(printf %016x $#)" "[$(printf 'fingerprint.hashed_bytes(%s),' "$@")]" \
+    "$wrappers" count_groups
+}
+
+expect_apart 'Firing { alert: DiskFull {} }' 'Resolved { alert: DiskFull {} }' \
+  'Firing { alert: HostDown {} }' 'Resolved { alert: HostDown {} }' \
+  'Firing { alert: NoKind {} }' 'Resolved { alert: NoKind {} }'
+
 # A grouping reaches private fields that are lent, and keeps the default kind.
 expect_fingerprint 277bd5df856460df 'Backup { job: 1, attempt: 2 }' \
   'pub type Backup { job: Int, attempt: Int }
