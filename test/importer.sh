@@ -92,6 +92,21 @@ expect_apart 'Firing { alert: DiskFull {} }' 'Resolved { alert: DiskFull {} }' \
   'Firing { alert: HostDown {} }' 'Resolved { alert: HostDown {} }' \
   'Firing { alert: NoKind {} }' 'Resolved { alert: NoKind {} }'
 
+# So is every stack of up to three wrappers, around each of these.
+set -- 'DiskFull {}' 'HostDown {}' 'NoKind {}' 'Box.of(DiskFull {})' 'Box.of(HostDown {})'
+for alert; do
+  shift
+  for a in Firing Resolved; do
+    set -- "$@" "$a { alert: $alert }"
+    for b in Firing Resolved; do
+      set -- "$@" "$a { alert: $b { alert: $alert } }"
+      for c in Firing Resolved; do set -- "$@" "$a { alert: $b { alert: $c { alert: $alert } } }"; done
+    done
+  done
+done
+
+expect_apart "$@"
+
 # A grouping reaches private fields that are lent, and keeps the default kind.
 expect_fingerprint 277bd5df856460df 'Backup { job: 1, attempt: 2 }' \
   'pub type Backup { job: Int, attempt: Int }
