@@ -50,7 +50,7 @@ A `data` record works as it is. To say more about it, or about a record or a var
 
 Two types can come to share a kind without your meaning it:
 - The default kind doesn't name the program. If two programs use one key and each has a `./src/main.Timeout`, give those types kinds of their own.
-- Only the outermost type's kind counts. If `Alert<T>` gives `kind = "alert"`, an `Alert<DiskFull>` and an `Alert<HostDown>` with the same fields are grouped. Write `Alert<T: Fingerprinted> is Fingerprinted { kind = T.kind }` to keep them apart.
+- Only the outermost type's kind counts. If `Alert<T>` gives `kind = "alert"`, an `Alert<DiskFull>` and an `Alert<HostDown>` with the same fields are grouped. To keep them apart, write `Alert<T: Fingerprinted> is Fingerprinted { kind = T.kind.map(inner => "alert/" + inner) }`, **with a different word in place of `alert` for each generic type,** such as `firing` and `resolved`. Where T gives no kind, the alert has its default one, which names both types.
 
 ## Choosing what counts in a group
 A label that keeps changing, such as a pod's name, starts a new group each time. A *grouping* lets whoever is on call leave it out, without changing the alert's type. Read one for each type when your program starts:

@@ -107,6 +107,11 @@ done
 
 expect_apart "$@"
 
+# A kind that's given is hashed as it's given, with nothing added for the wrapper.
+expect_fingerprint de404ee01080ac7c 'Bare { alert: DiskFull {} }' "$wrappers"'
+data Bare<T> { alert: T }
+Bare<T: Fingerprinted> is Fingerprinted { kind = "disk_full" }'
+
 # A grouping reaches private fields that are lent, and keeps the default kind.
 expect_fingerprint 277bd5df856460df 'Backup { job: 1, attempt: 2 }' \
   'pub type Backup { job: Int, attempt: Int }

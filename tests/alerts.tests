@@ -86,6 +86,16 @@ test "a generic alert's kind is for all of its arguments, unless it passes on th
     == fingerprint.of(Forwarded { detail: Reordered { note: none, mount: "/", host } }, key)
 }
 
+data Firing<T> { alert: T }
+data Fixed<T> { alert: T }
+
+Firing<T: Fingerprinted> is Fingerprinted { kind = T.kind.map(inner => "firing/" + inner) }
+Fixed<T: Fingerprinted> is Fingerprinted { kind = "firing/disk_full" }
+
+test "a kind that's made from an argument's is hashed as if it were written out" (alert: DiskFull) {
+  expect fingerprint.of(Firing { alert }, key) == fingerprint.of(Fixed { alert }, key)
+}
+
 test "a fingerprint is SipHash-2-4 of all of the hashed bytes" (key_bytes: [u8; 16], host: Text) {
   alert = DiskFull { host, mount: "/".repeat(each(0, 70_000)) }
   expect fingerprint.of(alert, TeamKey.from_bytes(key_bytes))
