@@ -38,7 +38,7 @@ The owner has settled these.
 - A Path goes by its `display()`, so every invalid Path is hashed alike.
 - A Heap goes by its items, and not by the function that orders them.
 - An IdMap's ids count, so a value that's removed and added again changes the fingerprint.
-- A type whose fields are public is hashed by them, even if it has a text form, as a date, an IP address and a UUID do.
+- A record is hashed by its fields unless Stet hides one of them from the package, and then by its text or its stand-in. So a date, an IP address and a UUID go by their fields, though they have a text form. The package can't tell whether a field was hidden for being private, secret or skipped for another trait, so it refuses none of those.
 - A key's hex digits may be in either case, and may have whitespace around them. The error for a bad key doesn't repeat it.
 - A grouping's mistakes show when it's read, with the first bad line's number, and never when an alert arrives.
 - In a grouping, whitespace is Unicode's, so a no-break space counts. A path has none around its dots. A comment may be indented, but can't follow a rule.

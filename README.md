@@ -35,7 +35,7 @@ Make a key once, as with `openssl rand -hex 16`, and keep it secret in your team
 | `TeamKey.from_bytes(bytes)` | Makes a key from 16 bytes |
 
 ## Describing an alert
-A `data` record works as it is. To say more about it, or about a record or a variant inside it, write `T is Fingerprinted { … }` in its module, with any of these:
+A `data` record works as it is, unless it [hides a field](#when-a-record-hides-a-field). To say more about it, or about a record or a variant inside it, write `T is Fingerprinted { … }` in its module, with any of these:
 
 | In the braces | What it does |
 |-|-|
@@ -51,6 +51,19 @@ A `data` record works as it is. To say more about it, or about a record or a var
 Two types can come to share a kind without your meaning it:
 - The default kind doesn't name the program. If two programs use one key and each has a `./src/main.Timeout`, give those types kinds of their own.
 - Only the outermost type's kind counts. If `Alert<T>` gives `kind = "alert"`, an `Alert<DiskFull>` and an `Alert<HostDown>` with the same fields are grouped. To keep them apart, write `Alert<T: Fingerprinted> is Fingerprinted { kind = T.kind.map(inner => "alert/" + inner) }`, **with a different word in place of `alert` for each generic type,** such as `firing` and `resolved`. Where T gives no kind, the alert has its default one, which names both types.
+
+### When a record hides a field
+**If Stet hides any of a record's fields from this package, none of them is read, not even the public ones.** Inside an alert, the record is then hashed as its text if it's `FromText`, or else as its stand-in, with no warning. Alerts that differ only in what that leaves out are joined. If it has neither, the build stops.
+
+To make its fields count, write `T is Fingerprinted { … }` in its module, with each of these that applies:
+
+| A field is hidden if it's | In the braces |
+|-|-|
+| Skipped for another trait, such as another library's | Nothing, since `Target is Fingerprinted {}` is enough |
+| Secret | `skip token`, for each secret field |
+| Private | `may read` |
+
+**That starts new groups** for a type that was hashed as its text or its stand-in, even if lending its private fields is all that you do.
 
 ## Choosing what counts in a group
 A label that keeps changing, such as a pod's name, starts a new group each time. A *grouping* lets whoever is on call leave it out, without changing the alert's type. Read one for each type when your program starts:
@@ -169,7 +182,7 @@ The package has two halves. One reads an alert's fields and the values inside th
 - That nothing is lost on the way to the joining, beyond the samples: each item of a collection, each key and value of a map, a case's name and parts, an optional's value, and an inner record's fields.
 - That a record's volatile fields and declared order don't count when it's in a slice, an array, a Set, a Map, a SortedSet, a SortedMap, an IdMap, a refined or distinct type, a borrow, a stand-in or a type's own `encoded`.
 - That the order in which items came and went doesn't count in any set or map, or in a Heap of other items than those above.
-- The bytes of a Char, Url, Path, Host, Decimal or F32, and of a type that's hashed as its text.
+- The bytes of a Char, Url, Path, Host, Decimal or F32, and of a type that's hashed as its text. Which records hide a field, and that a line makes their fields count.
 - That fingerprints stay the same. Each row of the format below is compared byte for byte, and some whole fingerprints with ones that were worked out separately.
 - Reading a key, and that the fingerprint is SipHash-2-4 of the bytes.
 - That the build stops if a variant's case is marked volatile, if a former name is malformed, if two fields or cases would be hashed under one name, or if private fields are used without `may read` (test/importer.sh).
@@ -198,4 +211,4 @@ The fingerprint is SipHash-2-4 of the alert's kind, as a piece, and then its val
 | Map, SortedMap | `k` | A piece for each entry, sorted. An entry is a list of its key and its value |
 | IdMap | `r` | A tuple of two lists. The first has a tuple of each id and its value, in order of `Id.number`, and the second is empty |
 
-A refined or distinct type, a Box, a Frozen or a borrow is hashed as what it holds. A type that hides its fields is hashed as its text if it's `FromText`, or else as its stand-in.
+A refined or distinct type, a Box, a Frozen or a borrow is hashed as what it holds. A type that [hides a field](#when-a-record-hides-a-field) is hashed as its text if it's `FromText`, or else as its stand-in.

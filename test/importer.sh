@@ -173,3 +173,24 @@ expect_refusal 'write `may read`' 'Backup { job: 1 }' "$backup
 Backup is Fingerprinted { kind = \"backup\" }"
 expect_refusal 'the part `backup` is a `Backup`' 'Failed { backup: Backup { job: 1 } }' "$backup
 data Failed { backup: Backup }"
+
+# A private field, and a secret one, leave a record with only its stand-in, until its line both lends
+# the one and skips the other. With no stand-in, the build stops.
+denied='Denied { login: Login { user: "ann", port: 22, token: 1 } }'
+login='pub type Login { pub user: Text, port: Int, token: secret u64 }
+data Denied { login: Login }
+Denied is Fingerprinted { kind = "denied" }'
+stand_in='pub Login is StandIn {
+  fn stand_in(self) -> Text { @user }
+  fn from_stand_in(take _user: Text) -> Login? { none }
+}'
+for given in '' 'may read'; do
+  expect_fingerprint 32fe32c3fcc60688 "$denied" "$login
+$stand_in
+Login is Fingerprinted { $given }"
+done
+
+expect_fingerprint 88211d0ea32f87e5 "$denied" "$login
+$stand_in
+Login is Fingerprinted { may read; skip token }"
+expect_refusal 'the part `login` is a `Login`' "$denied" "$login"
