@@ -22,6 +22,7 @@ The owner has settled these.
 - **The kind of a record inside an alert doesn't count,** so such a type can be renamed or moved. If a generic `Alert<T>` gives one kind for every T, alerts whose Ts have the same fields are grouped.
 - **Rules 1 and 2 win over rule 6, where an old version split an alert from its repeats.** An alert may start a new group once after an upgrade from such a version if it has a Heap of two or more items, a SortedSet of two or more that README.md says are sorted by their bytes, or an IdMap that a value was removed from.
 - **Two items of a set count as two, even if they differ only in volatile fields.** If a change to a volatile field makes two items or two keys equal, the collection loses one, and its fingerprint changes.
+- **A program has to keep to one copy of this package.** To a second copy, an alert that's marked for the first looks like a plain record, and those have to work. So it's hashed as one, and rules 1 to 9 are about the marks and kinds that a copy can see.
 - **A grouping's rule may reach into a skipped field.** The package can't see that field's type, and all of it is left out already. So any `ignore` at or inside it is allowed and does nothing, and any `only` fails.
 - **A map has labels if its keys are a Text or a Str,** or a refined or distinct type, a Box, a Frozen or a borrow of one. Other keys don't count, even if they're hashed as text, as a Char, a Url, a Path and a Host are.
 

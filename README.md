@@ -3,6 +3,10 @@ A Stet package that derives an alert's 64-bit grouping fingerprint from the fiel
 
 Add it to your program with `stet add DIR monitoring/fingerprint`, where DIR is this folder. It needs no permissions.
 
+**Keep to one copy of this package in a program.** One copy can't see an alert's line for another, so its volatile marks, former names and kind are lost with no warning, and every firing may page.
+- Add it under exactly that name, both in the program and in every package of shared alerts, and never list it after `--with-its`.
+- Your package.stet should have one entry for it. If there's another, such as `ops/fingerprint` or `monitoring/fingerprint_1`, add and import `monitoring/fingerprint` in its place, and then `stet remove` the other.
+
 ```stet
 import monitoring/fingerprint { Fingerprinted, TeamKey }
 import settings
@@ -186,6 +190,7 @@ The package has two halves. One reads an alert's fields and the values inside th
 - That fingerprints stay the same. Each row of the format below is compared byte for byte, and some whole fingerprints with ones that were worked out separately.
 - Reading a key, and that the fingerprint is SipHash-2-4 of the bytes.
 - That the build stops if a variant's case is marked volatile, if a former name is malformed, if two fields or cases would be hashed under one name, or if private fields are used without `may read` (test/importer.sh).
+- That the advice on generic alerts, taken from this page, keeps wrappers and arguments apart (test/importer.sh), and that a shared alert keeps its marks with one copy of this package (test/shared_alerts.sh).
 
 No rule relies on a check at run time. Nothing checks what your own code puts in an alert. If you sort a List by a volatile field, that field can change the fingerprint. So it can if you copy it into a type's text, its stand-in or its own `encoded`.
 
