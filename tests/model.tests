@@ -4,7 +4,7 @@ import fingerprint { Fingerprinted, Grouping }
 import random
 import ./helpers { piece, pieces }
 
-data Source { host: Int, labels: Map<Text, Int> }
+data Source { host: Int, labels: Map<Text, Int>, notes: Int = 0 }
 type Cause = unknown | disk(Source) | nfs(Source, Int)
 
 data Alert {
@@ -14,11 +14,15 @@ data Alert {
   zones: Map<Text, Source>,
   cause: Cause,
   last: Source,
+  notes: Int = 0,
 }
+
+Source is Fingerprinted { skip notes }
 
 Alert is Fingerprinted {
   kind = "alert"
   last as :volatile
+  skip notes
 }
 
 // A rule with no names leaves out all that's at its path.
@@ -131,8 +135,20 @@ fn draw_alert(edit rng: random.Rng) -> Alert {
   }
 }
 
+// Draws an `ignore` at or inside a skipped field, which may name anything there.
+fn draw_skipped_rule(edit rng: random.Rng, source: Str) -> Rule {
+  var path = draw_text(edit rng, ["notes", "{source}.notes"])
+  for _ in 0..rng.below(3) {
+    path.add(draw_text(edit rng, [".labels", ".notes", ".0", ".x"]))
+  }
+
+  names = List.filled_by(rng.below(3), _ => draw_text(edit rng, name_pool))
+  Rule { verb: "ignore", path, names }
+}
+
 fn draw_rule(edit rng: random.Rng) -> Rule {
   source = draw_text(edit rng, source_paths)
+  if rng.below(8) == 0 { return draw_skipped_rule(edit rng, source) }
   if rng.below(4) == 0 {
     paths: List<Text> = [
       source,
@@ -162,7 +178,7 @@ test "any rules, in any order, give the model's bytes" (seed: u64) {
 }
 
 // The same types after a renaming, in which two fields swap their names, and so do two cases.
-data Origin { node: Int, attrs: Map<Text, Int> }
+data Origin { node: Int, attrs: Map<Text, Int>, notes: Int = 0 }
 type Reason = other | nfs(Origin) | disk(Origin, Int)
 
 data Renamed {
@@ -172,9 +188,13 @@ data Renamed {
   labels: Map<Text, Origin>,
   reason: Reason,
   last: Origin,
+  notes: Int = 0,
 }
 
-Origin is Fingerprinted { node as :formerly("host"), attrs as :formerly("labels") }
+Origin is Fingerprinted {
+  node as :formerly("host"), attrs as :formerly("labels")
+  skip notes
+}
 
 Reason is Fingerprinted {
   other as :formerly("unknown"), nfs as :formerly("disk"), disk as :formerly("nfs")
@@ -185,6 +205,7 @@ Renamed is Fingerprinted {
   zones as :formerly("labels"), labels as :formerly("zones")
   origin as :formerly("source"), reason as :formerly("cause")
   last as :volatile
+  skip notes
 }
 
 fn Source.renamed(self) -> Origin { Origin { node: @host, attrs: @labels } }

@@ -70,6 +70,16 @@ test "a field is ignored in each item, as if it were volatile" (a: Probe, b: Pro
   }
 }
 
+data Skipping { pod: u8, zone: u8 }
+
+Skipping is Ordered
+Skipping is Fingerprinted { skip pod }
+
+test "an `ignore` at or inside each item's skipped field does nothing" (a: Skipping, b: Skipping) {
+  rule = "ignore value.pod{each("", ".x.0")}{each("", "[a, b*]")}"
+  for holder in Holder.all { expect held(holder, rule, a, b) == held(holder, "", a, b) }
+}
+
 fn without_pods(holder: Holder, a: (u8, u8), b: (u8, u8)) -> List<u8> {
   held(holder, "ignore value.pod", Probe { pod: a.0, zone: a.1 }, Probe { pod: b.0, zone: b.1 })
 }
