@@ -14,6 +14,7 @@
 8. Rules 1 to 6 hold under every grouping, for all that it leaves in.
 9. If I only rename fields or cases, and give their former names, every alert has exactly the bytes that it had before, with no grouping and under any that could be read before.
 10. A grouping with a quotation mark or an invisible character in a label's name is never read.
+11. A well-formed `ignore` at or inside a skipped field is always read, and never changes a fingerprint.
 
 ## Decisions
 The owner has settled these.
@@ -33,7 +34,7 @@ The owner has settled these.
 - A library's stand-in may show how a value was reached. Two `math.ExactSum`s with the same total can have different fingerprints, so put the sum's `value()` in an alert.
 - Adding or removing a volatile field keeps a type's fingerprints. Adding or removing any other field changes them, even if it's optional and absent. So does making a field optional, or renaming it without giving its former name.
 - Two fields of a record, or two cases of a variant, can't be hashed under one name, since different alerts would then have the same bytes (rule 4). That stops the build. They may swap names.
-- A former name may be the present name of a volatile or skipped field. In a path, it then means the field that's hashed.
+- A former name may be the present name of a volatile or skipped field. In a path, it then means the field that's hashed, so rule 9 applies there and rule 11 doesn't.
 - A volatile or skipped field can't give a former name, nor can a case's part. A grouping that names one has to change when it's renamed.
 - Text is compared byte for byte, with no change of case and no Unicode normalization.
 - A Path goes by its `display()`, so every invalid Path is hashed alike.

@@ -111,10 +111,10 @@ A label that an alert lacks is no error, so a misspelled name isn't noticed. **I
 - has none of the three forms, or a bad label name;
 - has a path that the type doesn't, or that ends at a case;
 - has a new name in place of a former one, and then the message gives the name to use;
-- gives labels where there's no map with text keys;
+- gives labels where there's no map with text keys, unless that's at or inside a skipped field;
 - says `only` of a map that is, or is inside, a volatile or skipped field.
 
-An `ignore` of something that's already left out does nothing. A skipped field's type can't be seen, so what an `ignore` names inside one isn't checked.
+An `ignore` of something that's already left out does nothing. A skipped field's type can't be seen, so the parts and labels that an `ignore` names inside one only have to be well formed.
 
 A label is looked up once among a map's whole names, but compared with each name that ends in `*`. In a type that contains itself, a path of some hundreds of thousands of names runs out of stack.
 
@@ -181,6 +181,7 @@ The package has two halves. One reads an alert's fields and the values inside th
 
 **Only tested:**
 - Reading a grouping's text, finding its mistakes, and taking each rule to the place that its path names, in any order of lines and after a renaming. Every proof about groupings takes that as done.
+- That an `ignore` at or inside a skipped field is read, and changes nothing.
 - That a map's bytes have just the chosen labels, and all that a grouping does inside an optional, a wrapper, a collection, a case or an inner record. Random rules and alerts are compared with a slow model (tests/model.tests).
 - Reading the fields, marks, former names and kind of any type but the samples, with up to 300 fields. That different types have different default kinds.
 - That nothing is lost on the way to the joining, beyond the samples: each item of a collection, each key and value of a map, a case's name and parts, an optional's value, and an inner record's fields.

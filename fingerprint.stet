@@ -376,8 +376,9 @@ every record of Fingerprinted is Fingerprinted {
       return Target { ..F.path_target(Walk { names: walk.names[1..] }), is_volatile: true }
     }
 
-    // A skipped field's type can't be seen, so the rest of the path is taken on trust.
-    if Self.facts.skipped.has(name) { return Target { is_volatile: true } }
+    // A skipped field's type can't be seen, so the rest of the path and any labels are taken on
+    // trust.
+    if Self.facts.skipped.has(name) { return Target { is_volatile: true, has_labels: true } }
     fail Problem.no_such_part(name)
   }
 
