@@ -52,9 +52,13 @@ A `data` record works as it is, unless it [hides a field](#when-a-record-hides-a
 
 **Alerts of different kinds aren't grouped,** even if they have the same fields. By default, the kind is the type's full name, such as `./src/alerts.DiskFull`, so renaming the type or moving its file starts new groups. Give it a `kind` to keep its fingerprints through that, or to share them with another type or program. In any programs, types with the same kind are grouped by their fields alone, whether it's given or is their full name.
 
+A default kind also has the name that a shared package was added under, as in `team/alerts/alerts.Down`, and the compiler's spelling of a generic type's arguments. Those can differ in another program or a later Stet, so **shared alerts and generic ones should give a kind.**
+
 Two types can come to share a kind without your meaning it:
 - The default kind doesn't name the program. If two programs use one key and each has a `./src/main.Timeout`, give those types kinds of their own.
-- Only the outermost type's kind counts. If `Alert<T>` gives `kind = "alert"`, an `Alert<DiskFull>` and an `Alert<HostDown>` with the same fields are grouped. To keep them apart, write `Alert<T: Fingerprinted> is Fingerprinted { kind = T.kind.map(inner => "alert/" + inner) }`, **with a different word in place of `alert` for each generic type,** such as `firing` and `resolved`. Where T gives no kind, the alert has its default one, which names both types.
+- Only the outermost type's kind counts. If `Alert<T>` gives `kind = "alert"`, an `Alert<DiskFull>` and an `Alert<HostDown>` with the same fields are grouped. To keep them apart, write `Alert<T: Fingerprinted> is Fingerprinted { kind = T.kind.map(inner => "alert/" + inner) }`, **with a different word in place of `alert` for each generic type,** such as `firing` and `resolved`. If it has several arguments, put in the kind of each. Where T gives no kind, the alert has its default one, which names both types, so give each T a kind too.
+
+**Put outside data in a Text,** and not in a Path, a Host or a Url. A value such as `a/b` in `"/mnt/{name}"` makes one invalid. All invalid Paths are hashed alike, as are all invalid Hosts and all invalid Urls, so their alerts are joined.
 
 ### When a record hides a field
 **If Stet hides any of a record's fields from this package, none of them is read, not even the public ones.** Inside an alert, the record is then hashed as its text if it's `FromText`, or else as its stand-in, with no warning. Alerts that differ only in what that leaves out are joined. If it has neither, the build stops.
@@ -139,7 +143,7 @@ fn main() {
 
 A case gives its former name in the same way, as in `Cause is Fingerprinted { local as :formerly("disk") }`. That name is used wherever the type appears in an alert. If you rename it again, keep the first name.
 - A former name is one or more ASCII letters, digits or underscores, and may be the present name. Any other stops the build, and so do two fields or cases that would be hashed under one name.
-- A record can take a tuple's place, with `near as :formerly("0"), far as :formerly("1")`. **In a SortedSet's items, that can still start a new group,** since records are [sorted by their bytes](#the-bytes-that-are-hashed) and tuples keep the set's own order.
+- A record can take a tuple's place, with `near as :formerly("0"), far as :formerly("1")`. **In a SortedSet's items, that can still start a new group,** since records are [sorted by their bytes](#the-bytes-that-are-hashed) and tuples keep the set's own order. So it does in a generic alert's argument, if the alert has its default kind.
 - A volatile or skipped field can't give a former name, and needs none to keep its fingerprints. But if you rename one, change any grouping that names it.
 - The parts that a case holds can't give one either, so renaming `code` in `exited(code: u8)` starts new groups.
 

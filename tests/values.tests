@@ -176,6 +176,13 @@ test "a Url, a Path and a Host go by their whole text" {
   expect bytes_of<net.Host>("db1.example.com") == bytes_of("db1.example.com")
 }
 
+test "invalid ones are hashed alike, whatever they were made from" {
+  (a, b): (Text, Text) = ("a/../b", "c/../d")
+  expect bytes_of<system.Path>("/mnt/{a}") == bytes_of<system.Path>("/mnt/{b}")
+  expect bytes_of<net.Host>("{a}.example.com") == bytes_of<net.Host>("{b}.example.com")
+  expect bytes_of<Url>("https://example.com/{a}") == bytes_of<Url>("https://example.com/{b}")
+}
+
 pub type Ticket { number: Int }
 
 pub Ticket is Shown, FromText {
@@ -187,6 +194,20 @@ pub Ticket is Shown, FromText {
 
 test "a type that hides its fields goes by its text" {
   expect bytes_of(Ticket { number: 12 }) == bytes_of("OPS-12")
+}
+
+pub type LentTicket { number: Int }
+data Numbered { number: Int }
+
+pub LentTicket is Fingerprinted { may read }
+
+pub LentTicket is Shown, FromText {
+  fn text(self) -> Text { "OPS-{@number}" }
+  fn read(_text: Str) -> LentTicket? { none }
+}
+
+test "once it lends its fields, it goes by those" {
+  expect bytes_of(LentTicket { number: 12 }) == bytes_of(Numbered { number: 12 })
 }
 
 pub type Login { user: Text, source: Text }
