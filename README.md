@@ -120,7 +120,7 @@ A label that an alert lacks is no error, so a misspelled name isn't noticed. **I
 
 An `ignore` of something that's already left out does nothing. A skipped field's type can't be seen, so the parts and labels that an `ignore` names inside one only have to be well formed.
 
-A label is looked up once among a map's whole names, but compared with each name that ends in `*`. In a type that contains itself, a path of some hundreds of thousands of names runs out of stack.
+A label is looked up once among a map's whole names, but compared with each name that ends in `*`. In a type that contains itself, a path of some hundreds of thousands of names runs out of stack. An alert that's nested 20,000 levels deep takes seconds to hash.
 
 ## Renaming a field or a case
 Names are hashed, so renaming a field or a variant's case starts new groups, unless its type gives the former name. Here the `Crash` above has had both of its fields renamed, and its fingerprints and its grouping are as they were:

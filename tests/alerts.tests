@@ -72,7 +72,7 @@ data Forwarded<Detail> { detail: Detail }
 Envelope<Detail: Fingerprinted> is Fingerprinted { kind = "envelope" }
 Forwarded<Detail: Fingerprinted> is Fingerprinted { kind = Detail.kind }
 
-// This is one of the decisions in NOTES.md.
+// This follows from rule 5 in NOTES.md.
 test "a generic alert's kind is for all of its arguments, unless it passes on theirs" (host: Text) {
   down = HostDown { host }
   drift = ClockDrift { host }

@@ -1,4 +1,4 @@
-// Rules 1, 2 and 4 for a record that's held in each type that the package accepts.
+// Rules 1, 2 and 4 in NOTES.md, for a record that's held in each type that the package accepts.
 import fingerprint { Fingerprinted }
 import idmap
 import sorted
@@ -159,7 +159,7 @@ test "a SortedSet or a Heap of records is a list of them, sorted by their bytes"
   expect held(each(Holder.sorted_set, :heap), Probe { ..east, attempt: 3 }, west) == expected
 }
 
-// This is one of the decisions in NOTES.md.
+// This is one of the other rules in NOTES.md.
 test "records that differ only in volatile fields each count, even in a set" {
   holder = each(Holder.set, :sorted_set, :heap)
   again = Probe { ..east, attempt: 2 }

@@ -104,7 +104,7 @@ test "a record can take a tuple's place" {
 
 Ends is Ordered
 
-// This is one of the decisions in NOTES.md. The tuples' own order would put "aa" first.
+// Rule 8 in NOTES.md doesn't cover this. The tuples' own order would put "aa" first.
 test "a SortedSet of records that took a tuple's place is still sorted by their bytes" {
   ends: List<Ends<Text>> = [Ends { near: "aa", far: "c" }, Ends { near: "b", far: "c" }]
   expect bytes_of(sorted.SortedSet.of(ends)) == bytes_of([("b", "c"), ("aa", "c")])
