@@ -46,6 +46,32 @@ test "ignoring a field again, or a part of it, does nothing" (alert: Copying) {
     == Grouping<Copying>.read("ignore range").of(alert, key)
 }
 
+data Wide {
+  f01: Int = 1,
+  f02: Int = 2,
+  f03: Int = 3,
+  f04: Int = 4,
+  f05: Int = 5,
+  f06: Int = 6,
+  f07: Int = 7,
+  f08: Int = 8,
+  f09: Int = 9,
+  f10: Int = 10,
+  f11: Int = 11,
+  f12: Int = 12,
+}
+
+Wide is Fingerprinted {
+  kind = "wide"
+  f11 as :volatile
+}
+
+test "a wide record's volatile field is left out, with or without a grouping" {
+  alert = Wide { f11: each(11, 99) }
+  expect fingerprint.of(alert, key) == 0xe074d069b31453ed
+  expect Grouping<Wide>.read("ignore f02").of(alert, key) == 0xefa8d24d42eca0e2
+}
+
 test "a path that the type doesn't have is refused" {
   (path, name): (Str, Text) = each(
     ("mount", "mount"),

@@ -47,6 +47,12 @@ test "such characters may be in a comment, around a name as whitespace, or a byt
   expect api_and_web(text) == [0xfd585b0ad6095d41, 0x1e934c2ec0320d34]
 }
 
+test "the last name of a long list is checked for quotation marks too" {
+  others = "service, team, region, namespace, container"
+  expect api_and_web("only labels[{others}, zone]")[0] == 0xfd585b0ad6095d41
+  expect refusal("{others}, 'zone'") == `line 1: the label "'zone'" has a quotation mark`
+}
+
 test "a misspelled name isn't noticed, so in an `only` it joins different alerts" {
   expect api_and_web("only labels[servcie]") == [0x99921e12523ead22, 0x99921e12523ead22]
 }

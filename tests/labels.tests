@@ -197,6 +197,23 @@ test "a path goes on through a map's values, and leaves its keys alone" {
   expect problem_with<Map<(Int, Int), Int>>("ignore value.1") == :no_such_part("1")
 }
 
+data Endpoint { host: Text, port: Int }
+data Zoned { zones: Map<Text, Map<Text, Endpoint>> }
+
+Zoned is Fingerprinted { kind = "probes" }
+
+test "in a map of maps, labels are the outer map's, while a path goes through both" {
+  (port, expected): (Int, u64) = each((80, 0x46fdcfa4a18fbc0e), (443, 0xd3ea3efb25913cf6))
+  host: Text = each("db1", "db2")
+  zones = Map<Text, Map<Text, Endpoint>>.of_pairs([
+    ("pod", Map.of_pairs([("a", Endpoint { host, port: 1 })])),
+    ("east", Map.of_pairs([("pod", Endpoint { host, port })])),
+  ])
+
+  grouping = Grouping<Zoned>.read("ignore zones[pod]\nignore zones.host")
+  expect grouping.of(Zoned { zones }, key) == expected
+}
+
 test "a rule about a map's labels doesn't reorder a SortedSet in its values" {
   ports = Map<Text, sorted.SortedSet<Int>>.of_pairs([("db1", sorted.SortedSet.of([443, 80]))])
   expect bytes_under("ignore value[db2]", ports) == bytes_of(ports)

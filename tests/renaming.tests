@@ -152,6 +152,39 @@ test "a new name is found anywhere in a path, and other mistakes are as they wer
   expect problem_with<Crash>("ignore value.sight") == :no_such_part("sight")
 }
 
+pub type Backup { job: Text, node: Text }
+
+pub Backup is Fingerprinted {
+  may read
+  kind = "backup"
+  node as :formerly("host")
+}
+
+test "a private field that's lent goes by its former name" {
+  alert = Backup { job: "nightly", node: "db1" }
+  expect fingerprint.of(alert, key) == 0xbabdcaaf9dec35d9
+  expect Grouping<Backup>.read("ignore host").of(alert, key) == 0x10fac49b92936f48
+  expect refusal<Backup>("ignore node")
+    == "line 1: a path goes by former names, so write host in place of node"
+}
+
+data Down { port: Int, node: Text }
+
+Down is Fingerprinted {
+  kind = "down"
+  node as :formerly("hostName")
+}
+
+test "a former name keeps its capital letters, in the bytes and in a path" {
+  alert = Down { port: 80, node: "db1" }
+  expect fingerprint.of(alert, key) == 0xc4b03450c18663ca
+  expect Grouping<Down>.read("ignore hostName").of(alert, key) == 0xdbb607eb80413109
+  expect Grouping<Down>.read("ignore hostname") fails InvalidGrouping {
+    line: 1,
+    problem: :no_such_part("hostname"),
+  }
+}
+
 // In each, the old name has gone to a field that isn't hashed.
 data VolatileFirst { labels: Int, attrs: Labels }
 data VolatileLast { attrs: Labels, labels: Int }

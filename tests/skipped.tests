@@ -4,8 +4,13 @@ import ./crash { Crash, api_and_web }
 import ./helpers { bytes_of, bytes_under }
 
 test "a skipped field's labels can be ignored, which changes nothing" {
-  rule: Str =
-    each("ignore annotations[runbook]", "ignore annotations[run*, x]", "ignore ctx.labels[pod]")
+  rule: Str = each(
+    "ignore annotations[runbook]",
+    "ignore annotations[run*, x]",
+    "ignore ctx.labels[pod]",
+    "ignore ctx.request.headers.labels[pod]",
+  )
+
   expect api_and_web(rule) == [0xfd585b0ad6095d41, 0x1e934c2ec0320d34]
 }
 
@@ -25,6 +30,7 @@ test "an `only`, a bad name and labels of what's known to have none are still re
   (line, problem): (Str, fingerprint.Problem) = each(
     ("only annotations[runbook]", :only_in_volatile),
     ("only ctx.labels[pod]", :only_in_volatile),
+    ("only ctx.request.headers.labels[pod]", :only_in_volatile),
     ("ignore annotations[a*b]", :bad_label("a*b")),
     ("ignore cluster[a]", :no_labels),
   )
