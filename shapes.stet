@@ -1,0 +1,189 @@
+// The walks over records, variants and wrappers, and what's done with a type that hides its fields.
+// A type gets the first block that fits it, so their order matters.
+
+part of fingerprint
+
+every record of Fingerprinted is Fingerprinted {
+  has_own_record = if Self.facts.is_tuple {
+    any_part_has_own_record<Self>()
+  } else {
+    may_be_own(Self.facts.full_name)
+  }
+
+  fn encoded(self) -> Encoded {
+    _ = has_valid_field_marks<Self>
+    var fields = List<Field>()
+    for part in Self {
+      if part.note is :volatile { continue }
+      name = field_name(hashed_name(part.name, part.note), part.index)
+      fields.push(Field { name, value: self[part].encoded() })
+    }
+
+    encoding.record(fields)
+  }
+
+  fn path_target(walk: Walk) -> Target fails Problem {
+    _ = has_valid_field_marks<Self>
+    name = walk.names.first() else return Target {}
+    for part<F> in Self {
+      if part.note is :volatile { continue }
+      if field_name(hashed_name(part.name, part.note), part.index) == name {
+        return F.path_target(Walk { names: walk.names[1..] })
+      }
+    }
+
+    // What's left is a renamed field's new name or a volatile field's, and neither is hashed. They
+    // come second, since either may also be another field's former name.
+    for part<F> in Self {
+      if part.name != name { continue }
+      if part.note is :formerly(former) { fail Problem.renamed(name, former) }
+      return Target { ..F.path_target(Walk { names: walk.names[1..] }), is_volatile: true }
+    }
+
+    // A skipped field's type can't be seen, so the rest of the path and any labels are taken on
+    // trust.
+    if Self.facts.skipped.has(name) { return Target { is_volatile: true, has_labels: true } }
+    fail Problem.no_such_part(name)
+  }
+
+  fn encoded_under(self, chosen: Selection) -> Encoded {
+    var fields = List<Field>()
+    for part in Self {
+      if part.note is :volatile { continue }
+      name = field_name(hashed_name(part.name, part.note), part.index)
+      push_unless_ignored(edit fields, name, self[part], chosen)
+    }
+
+    encoding.record(fields)
+  }
+}
+
+fn any_part_has_own_record<R: record of Fingerprinted>() -> Bool {
+  for _<F> in R {
+    if F.has_own_record { return true }
+  }
+
+  false
+}
+
+every variant of Fingerprinted is Fingerprinted {
+  fn encoded(self) -> Encoded {
+    _ = has_valid_case_marks<Self>
+    match self {
+      for case(values) => {
+        var fields = List<Field>()
+        for part in case {
+          fields.push(Field {
+            name: field_name(part.name, part.index),
+            value: values[part].encoded(),
+          })
+        }
+
+        encoding.variant(hashed_name(case.name, case.note), fields)
+      }
+    }
+  }
+
+  fn path_target(walk: Walk) -> Target fails Problem {
+    case_name = walk.names.first() else return Target {}
+    for case in Self {
+      if hashed_name(case.name, case.note) != case_name { continue }
+      name = walk.names.get(1) else fail Problem.ends_at_case(case_name)
+      for part<F> in case {
+        if field_name(part.name, part.index) == name {
+          return F.path_target(Walk { names: walk.names[2..] })
+        }
+      }
+
+      fail Problem.no_such_part(name)
+    }
+
+    for case in Self {
+      if case.name != case_name { continue }
+      if case.note is :formerly(former) { fail Problem.renamed(case_name, former) }
+    }
+
+    fail Problem.no_such_part(case_name)
+  }
+
+  fn encoded_under(self, chosen: Selection) -> Encoded {
+    match self {
+      for case(values) => {
+        inner = chosen.part(hashed_name(case.name, case.note)) else return @encoded()
+        var fields = List<Field>()
+        for part in case {
+          push_unless_ignored(edit fields, field_name(part.name, part.index), values[part], inner)
+        }
+
+        encoding.variant(hashed_name(case.name, case.note), fields)
+      }
+    }
+  }
+}
+
+// `chosen` is the selection for the record or the case that has the part.
+fn push_unless_ignored<F: Fingerprinted>(
+  edit fields: List<Field>,
+  take name: Text,
+  value: F,
+  chosen: Selection,
+) {
+  match chosen.part(name) {
+    none => fields.push(Field { name, value: value.encoded() })
+    some(inner) if inner.is_ignored => {}
+    some(inner) => fields.push(Field { name, value: value.encoded_under(inner) })
+  }
+}
+
+// A refined or distinct type, a Box or a Frozen is hashed as the value that it holds.
+every wrapper of Fingerprinted is Fingerprinted {
+  // A type that contains itself can't ask its part, which would ask it in turn.
+  has_own_record = if Self.facts.nests { true } else { wrapped_has_own_record<Self>() }
+  is_text = if Self.facts.nests { false } else { wrapped_is_text<Self>() }
+
+  fn encoded(self) -> Encoded {
+    for part in Self { return self[part].encoded() }
+    panic("a wrapper has one part")
+  }
+
+  fn path_target(walk: Walk) -> Target fails Problem {
+    // A type such as `Tree = distinct List<Tree>` leads back to itself without using up a name.
+    if walk.wrappers.has(Self.facts.full_name) { return walk.end() }
+    var inside = copy walk
+    if Self.facts.nests { inside.wrappers.push(Self.facts.full_name) }
+    for _<F> in Self { return F.path_target(inside) }
+    panic("a wrapper has one part")
+  }
+
+  fn encoded_under(self, chosen: Selection) -> Encoded {
+    for part in Self { return self[part].encoded_under(chosen) }
+    panic("a wrapper has one part")
+  }
+}
+
+fn wrapped_has_own_record<W: wrapper of Fingerprinted>() -> Bool {
+  for _<F> in W { return F.has_own_record }
+  panic("a wrapper has one part")
+}
+
+fn wrapped_is_text<W: wrapper of Fingerprinted>() -> Bool {
+  for _<F> in W { return F.is_text }
+  panic("a wrapper has one part")
+}
+
+// These two are for types with private fields, such as a BitSet. They come after the
+// blocks for shapes, so that how a record is saved or printed can't bring back its volatile fields.
+every FromText is Fingerprinted {
+  has_own_record = may_be_own(Self.facts.full_name)
+
+  fn encoded(self) -> Encoded { encoding.text("{self}") }
+}
+
+every StandIn of Fingerprinted is Fingerprinted {
+  has_own_record = may_be_own(Self.facts.full_name)
+
+  fn encoded(self) -> Encoded { @stand_in().encoded() }
+}
+
+// A generic type of std's may hold a program's record.
+fn may_be_own(type_name: Str) -> Bool { not type_name.starts_with("std/") or type_name.has('<') }
