@@ -1,5 +1,6 @@
 // The walks over records, variants and wrappers, and what's done with a type that hides its fields.
-// A type gets the first block that fits it, so their order matters.
+// A type gets the first block that fits it, so their order matters. Any use of
+// `hashed_field_names` or `hashed_case_names` also stops the build if the type's marks are wrong.
 
 part of fingerprint
 
@@ -11,11 +12,10 @@ every record of Fingerprinted is Fingerprinted {
   }
 
   fn encoded(self) -> Encoded {
-    _ = has_valid_field_marks<Self>
     var fields = List<Field>()
     for part in Self {
-      if part.note is :volatile { continue }
-      name = field_name(hashed_name(part.name, part.note), part.index)
+      // Making the Field's name from a Str is quicker than copying the constant's Text.
+      name: Str = hashed_field_names<Self>[part.index] else continue
       fields.push(Field { name, value: self[part].encoded() })
     }
 
@@ -23,11 +23,9 @@ every record of Fingerprinted is Fingerprinted {
   }
 
   fn path_target(walk: Walk) -> Target fails Problem {
-    _ = has_valid_field_marks<Self>
     name = walk.names.first() else return Target {}
     for part<F> in Self {
-      if part.note is :volatile { continue }
-      if field_name(hashed_name(part.name, part.note), part.index) == name {
+      if hashed_field_names<Self>[part.index] == name {
         return F.path_target(Walk { names: walk.names[1..] })
       }
     }
@@ -49,8 +47,7 @@ every record of Fingerprinted is Fingerprinted {
   fn encoded_under(self, chosen: Selection) -> Encoded {
     var fields = List<Field>()
     for part in Self {
-      if part.note is :volatile { continue }
-      name = field_name(hashed_name(part.name, part.note), part.index)
+      name = hashed_field_names<Self>[part.index] else continue
       push_unless_ignored(edit fields, name, self[part], chosen)
     }
 
@@ -68,29 +65,30 @@ fn any_part_has_own_record<R: record of Fingerprinted>() -> Bool {
 
 every variant of Fingerprinted is Fingerprinted {
   fn encoded(self) -> Encoded {
-    _ = has_valid_case_marks<Self>
     match self {
       for case(values) => {
         var fields = List<Field>()
         for part in case {
           fields.push(Field {
-            name: field_name(part.name, part.index),
+            name: part_name(part.name, part.index),
             value: values[part].encoded(),
           })
         }
 
-        encoding.variant(hashed_name(case.name, case.note), fields)
+        encoding.variant(hashed_case_names<Self>[case.index], fields)
       }
     }
   }
 
+  // This doesn't use `hashed_case_names`, so it doesn't check the marks. Whatever hashes the
+  // variant does, and a program that only reads a grouping isn't stopped by them.
   fn path_target(walk: Walk) -> Target fails Problem {
     case_name = walk.names.first() else return Target {}
     for case in Self {
       if hashed_name(case.name, case.note) != case_name { continue }
       name = walk.names.get(1) else fail Problem.ends_at_case(case_name)
       for part<F> in case {
-        if field_name(part.name, part.index) == name {
+        if part_name(part.name, part.index) == name {
           return F.path_target(Walk { names: walk.names[2..] })
         }
       }
@@ -109,13 +107,13 @@ every variant of Fingerprinted is Fingerprinted {
   fn encoded_under(self, chosen: Selection) -> Encoded {
     match self {
       for case(values) => {
-        inner = chosen.part(hashed_name(case.name, case.note)) else return @encoded()
+        inner = chosen.part(hashed_case_names<Self>[case.index]) else return @encoded()
         var fields = List<Field>()
         for part in case {
-          push_unless_ignored(edit fields, field_name(part.name, part.index), values[part], inner)
+          push_unless_ignored(edit fields, part_name(part.name, part.index), values[part], inner)
         }
 
-        encoding.variant(hashed_name(case.name, case.note), fields)
+        encoding.variant(hashed_case_names<Self>[case.index], fields)
       }
     }
   }
@@ -124,7 +122,7 @@ every variant of Fingerprinted is Fingerprinted {
 // `chosen` is the selection for the record or the case that has the part.
 fn push_unless_ignored<F: Fingerprinted>(
   edit fields: List<Field>,
-  take name: Text,
+  name: Str,
   value: F,
   chosen: Selection,
 ) {
