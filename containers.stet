@@ -1,4 +1,7 @@
 // A line for each standard type that holds other values. A path passes through all of them.
+//
+// `encoded_under` repeats `encoded`, so that a value which no rule reaches needs no lookups. A line
+// is for one type, so those for a slice, a List, an array and a Deque have to repeat each other.
 
 part of fingerprint
 
@@ -16,7 +19,7 @@ Optional<T: Fingerprinted> is Fingerprinted {
 }
 
 Read<T: Fingerprinted> is Fingerprinted {
-  has_own_record = T.has_own_record
+  sorts_by_bytes = T.sorts_by_bytes
   is_text = T.is_text
 
   fn encoded(self) -> Encoded { T.encoded(self) }
@@ -27,7 +30,7 @@ Read<T: Fingerprinted> is Fingerprinted {
 }
 
 Slice<T: Fingerprinted> is Fingerprinted {
-  has_own_record = T.has_own_record
+  sorts_by_bytes = T.sorts_by_bytes
 
   fn encoded(self) -> Encoded { encoding.list(@map(item => item.encoded())) }
 
@@ -39,7 +42,7 @@ Slice<T: Fingerprinted> is Fingerprinted {
 }
 
 List<T: Fingerprinted> is Fingerprinted {
-  has_own_record = T.has_own_record
+  sorts_by_bytes = T.sorts_by_bytes
 
   fn encoded(self) -> Encoded { encoding.list(@map(item => item.encoded())) }
 
@@ -51,7 +54,7 @@ List<T: Fingerprinted> is Fingerprinted {
 }
 
 Array<T: Fingerprinted, n> is Fingerprinted {
-  has_own_record = T.has_own_record
+  sorts_by_bytes = T.sorts_by_bytes
 
   fn encoded(self) -> Encoded { encoding.list(@map(item => item.encoded())) }
 
@@ -88,7 +91,7 @@ Map<K: Fingerprinted, V: Fingerprinted> is Fingerprinted {
   }
 
   fn path_target(walk: Walk) -> Target fails Problem {
-    if walk.names.is_empty() { Target { has_labels: K.is_text } } else { V.path_target(walk) }
+    if walk.names.is_empty() { Target { may_have_labels: K.is_text } } else { V.path_target(walk) }
   }
 
   fn encoded_under(self, chosen: Selection) -> Encoded {
@@ -116,7 +119,7 @@ sorted.SortedSet<T: Fingerprinted + Key + Ordered + Copy> is Fingerprinted {
   // have, as for a SortedSet of ports.
   fn encoded(self) -> Encoded {
     items = @keys().map(item => item.encoded())
-    encoding.list(if T.has_own_record { items.sorted() } else { items })
+    encoding.list(if T.sorts_by_bytes { items.sorted() } else { items })
   }
 
   fn path_target(walk: Walk) -> Target fails Problem { T.path_target(walk) }
@@ -163,6 +166,7 @@ fn encoded_id_map<T: Fingerprinted>(map: idmap.IdMap<T>, encode: fn(T) -> Encode
   pair(encoding.list(entries.map(((_, entry)) => entry)), encoding.list([]))
 }
 
+// Returns what a tuple of the two values would be encoded as.
 fn pair(first: Encoded, second: Encoded) -> Encoded {
   encoding.record([Field { name: "0", value: first }, Field { name: "1", value: second }])
 }

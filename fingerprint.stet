@@ -9,7 +9,8 @@ import sorted
 import system
 import type_parts { Array, Optional, Place, Read, Refused, Slice }
 import ./encoding { Field }
-import ./rule { Target, Walk }
+import ./path_walk { Target, Walk }
+import ./rule
 import ./selection { Selection }
 import ./team_key
 
@@ -35,10 +36,12 @@ pub trait Fingerprinted reads {
   // Alerts of different kinds are never grouped. If it's none, the kind is the type's full name.
   const kind: Str? = none
 
-  // Whether the type is or holds a record from outside std. The order that a SortedSet has those in
-  // can depend on volatile fields, or on the order of a declaration. Only a type that's Ordered is
-  // asked. The default is true for one that gives its own `encoded`.
-  internal const has_own_record: Bool = Self.facts.has_line<Fingerprinted>()
+  // Whether a SortedSet of this type is hashed in order of its items' bytes, and not in its own
+  // order. It's true wherever that order might depend on volatile fields, or on the order of a
+  // declaration, and so for some types where it doesn't. Changing it for any type would change
+  // fingerprints. Only a type that's Ordered is asked. The default is true for one that gives its
+  // own `encoded`.
+  internal const sorts_by_bytes: Bool = Self.facts.has_line<Fingerprinted>()
 
   encoded(self) -> Encoded uses nothing
 
@@ -92,8 +95,8 @@ pub fn Grouping.hashed_bytes(self, alert: Alert) -> List<u8> {
 fn add_line<Alert: Fingerprinted>(edit chosen: Selection, line: Str) fails Problem {
   parsed = rule.parse(line) else return
   target = Alert.path_target(Walk { names: parsed.path })
-  parsed.action.check(target)
-  if not target.is_volatile { chosen.add(parsed.path, parsed.action) }
+  target.check(parsed.action)
+  if not target.is_never_hashed { chosen.add(parsed.path, parsed.action) }
 }
 
 fn kind_of<Alert: Fingerprinted + record of Fingerprinted>() -> Str {

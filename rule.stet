@@ -8,24 +8,6 @@ pub type Action = ignore | ignore_labels(List<Pattern>) | only_labels(List<Patte
 
 pub type Pattern = exactly(Text) | starting_with(Text)
 
-// How far a path has been followed through an alert's type.
-pub data Walk {
-  // Those that remain.
-  names: [Text],
-
-  // The full names of the self-containing wrappers that were passed since the last name.
-  wrappers: List<Text> = [],
-}
-
-// Ends the walk at a type that it can't enter.
-pub fn Walk.end(self) -> Target fails Problem {
-  if @names.first() is some(name) { fail Problem.no_such_part(name) }
-  Target {}
-}
-
-// What a path leads to in an alert's type.
-pub data Target { is_volatile: Bool = false, has_labels: Bool = false }
-
 pub type Problem =
   | not_a_rule
   | bad_label(name: Text)
@@ -62,12 +44,6 @@ pub data InvalidGrouping { line: Int, problem: Problem }
 
 InvalidGrouping is Shown {
   fn text(self) -> LogLine { "line {@line}: {@problem}" }
-}
-
-// Fails if the action makes no sense for what its path leads to.
-pub fn Action.check(self, target: Target) fails Problem {
-  if self is :only_labels(_) and target.is_volatile { fail Problem.only_in_volatile }
-  if self is not :ignore and not target.has_labels { fail Problem.no_labels }
 }
 
 // Returns none for a blank line or a comment. Whitespace is Unicode's, since a pasted no-break

@@ -5,10 +5,10 @@
 part of fingerprint
 
 every record of Fingerprinted is Fingerprinted {
-  has_own_record = if Self.facts.is_tuple {
-    any_part_has_own_record<Self>()
+  sorts_by_bytes = if Self.facts.is_tuple {
+    any_part_sorts_by_bytes<Self>()
   } else {
-    may_be_own(Self.facts.full_name)
+    is_generic_or_outside_std(Self.facts.full_name)
   }
 
   fn encoded(self) -> Encoded {
@@ -35,12 +35,15 @@ every record of Fingerprinted is Fingerprinted {
     for part<F> in Self {
       if part.name != name { continue }
       if part.note is :formerly(former) { fail Problem.renamed(name, former) }
-      return Target { ..F.path_target(Walk { names: walk.names[1..] }), is_volatile: true }
+      return Target { ..F.path_target(Walk { names: walk.names[1..] }), is_never_hashed: true }
     }
 
     // A skipped field's type can't be seen, so the rest of the path and any labels are taken on
     // trust.
-    if Self.facts.skipped.has(name) { return Target { is_volatile: true, has_labels: true } }
+    if Self.facts.skipped.has(name) {
+      return Target { is_never_hashed: true, may_have_labels: true }
+    }
+
     fail Problem.no_such_part(name)
   }
 
@@ -55,9 +58,9 @@ every record of Fingerprinted is Fingerprinted {
   }
 }
 
-fn any_part_has_own_record<R: record of Fingerprinted>() -> Bool {
+fn any_part_sorts_by_bytes<R: record of Fingerprinted>() -> Bool {
   for _<F> in R {
-    if F.has_own_record { return true }
+    if F.sorts_by_bytes { return true }
   }
 
   false
@@ -136,7 +139,7 @@ fn push_unless_ignored<F: Fingerprinted>(
 // A refined or distinct type, a Box or a Frozen is hashed as the value that it holds.
 every wrapper of Fingerprinted is Fingerprinted {
   // A type that contains itself can't ask its part, which would ask it in turn.
-  has_own_record = if Self.facts.nests { true } else { wrapped_has_own_record<Self>() }
+  sorts_by_bytes = if Self.facts.nests { true } else { wrapped_sorts_by_bytes<Self>() }
   is_text = if Self.facts.nests { false } else { wrapped_is_text<Self>() }
 
   fn encoded(self) -> Encoded {
@@ -159,8 +162,9 @@ every wrapper of Fingerprinted is Fingerprinted {
   }
 }
 
-fn wrapped_has_own_record<W: wrapper of Fingerprinted>() -> Bool {
-  for _<F> in W { return F.has_own_record }
+// A wrapper's part can only be reached by a loop, so each of its constants needs a function.
+fn wrapped_sorts_by_bytes<W: wrapper of Fingerprinted>() -> Bool {
+  for _<F> in W { return F.sorts_by_bytes }
   panic("a wrapper has one part")
 }
 
@@ -169,19 +173,22 @@ fn wrapped_is_text<W: wrapper of Fingerprinted>() -> Bool {
   panic("a wrapper has one part")
 }
 
-// These two are for types with private fields, such as a BitSet. They come after the
-// blocks for shapes, so that how a record is saved or printed can't bring back its volatile fields.
+// These two are for types that hide a field, such as a BitSet. They come after the blocks above, so
+// that how a record is saved or printed can't bring back its volatile fields.
 every FromText is Fingerprinted {
-  has_own_record = may_be_own(Self.facts.full_name)
+  sorts_by_bytes = is_generic_or_outside_std(Self.facts.full_name)
 
   fn encoded(self) -> Encoded { encoding.text("{self}") }
 }
 
 every StandIn of Fingerprinted is Fingerprinted {
-  has_own_record = may_be_own(Self.facts.full_name)
+  sorts_by_bytes = is_generic_or_outside_std(Self.facts.full_name)
 
   fn encoded(self) -> Encoded { @stand_in().encoded() }
 }
 
-// A generic type of std's may hold a program's record.
-fn may_be_own(type_name: Str) -> Bool { not type_name.starts_with("std/") or type_name.has('<') }
+// A generic type of std's may hold a program's record. A type's facts don't say which package it's
+// from, or whether it has arguments, so this goes by how its full name is spelled.
+fn is_generic_or_outside_std(full_name: Str) -> Bool {
+  full_name.has('<') or not full_name.starts_with("std/")
+}
