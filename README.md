@@ -182,11 +182,12 @@ The package has two halves. One reads an alert's fields and the values inside th
 
 **Proved of choosing labels** (selection.stet), for a map with up to two `only` rules and one `ignore`:
 - A label is chosen exactly when it matches an `only`, if there is one, and doesn't match the `ignore`.
+- A Map from Text to Text has the bytes that it would have with just the chosen labels (proved.stet).
 
 **Only tested:**
 - Reading a grouping's text, finding its mistakes, and taking each rule to the place that its path names, in any order of lines and after a renaming. Every proof about groupings takes that as done.
 - That an `ignore` at or inside a skipped field is read, and changes nothing.
-- That a map's bytes have just the chosen labels, and all that a grouping does inside an optional, a wrapper, a collection, a case or an inner record. Random rules and alerts are compared with a slow model (tests/model.tests).
+- That any other map's bytes have just the chosen labels, and all that a grouping does inside an optional, a wrapper, a collection, a case or an inner record. Random rules and alerts are compared with a slow model (tests/model.tests).
 - Reading the fields, marks, former names and kind of any type but the samples, with up to 300 fields. That different types have different default kinds.
 - That nothing is lost on the way to the joining, beyond the samples: each item of a collection, each key and value of a map, a case's name and parts, an optional's value, and an inner record's fields.
 - That a record's volatile fields and declared order don't count when it's in a slice, an array, a Set, a Map, a SortedSet, a SortedMap, an IdMap, a refined or distinct type, a borrow, a stand-in or a type's own `encoded`.

@@ -94,15 +94,21 @@ Map<K: Fingerprinted, V: Fingerprinted> is Fingerprinted {
     if walk.names.is_empty() { Target { may_have_labels: K.is_text } } else { V.path_target(walk) }
   }
 
-  fn encoded_under(self, chosen: Selection) -> Encoded {
-    for_values = chosen.for_map_values()
-    encoding.map(@filter_map((key, value) => {
-      name = key.encoded()
-      if K.is_text and not chosen.labels.keeps(name.contents()) { return none }
-      kept = if for_values is some(inner) { value.encoded_under(inner) } else { value.encoded() }
-      encoding.list([name, kept])
-    }))
-  }
+  fn encoded_under(self, chosen: Selection) -> Encoded { encoding.map(kept_entries(self, chosen)) }
+}
+
+// This is apart from `encoded_under` so that proved.stet can make a claim about its list.
+internal fn kept_entries<K: Fingerprinted + Key, V: Fingerprinted>(
+  map: Map<K, V>,
+  chosen: Selection,
+) -> List<Encoded> {
+  for_values = chosen.for_map_values()
+  map.filter_map((key, value) => {
+    name = key.encoded()
+    if K.is_text and not chosen.labels.keeps(name.contents()) { return none }
+    kept = if for_values is some(inner) { value.encoded_under(inner) } else { value.encoded() }
+    encoding.list([name, kept])
+  })
 }
 
 // Its stand-in is a Map. Without this line, a path couldn't enter it.

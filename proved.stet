@@ -289,10 +289,21 @@ pub proof fn an_ignored_field_is_as_if_volatile(
     }
 }
 
-// The prover doesn't follow a Map's `filter_map` through code that builds lists.
-pub proof fn left_out_labels_are_as_if_never_put_in(chosen: Selection, all: Map<Text, Text>) {
-  spec kept = all.filter((name, _) => chosen.labels.keeps(name))
-  tested claim Fingerprinted.encoded_under(all, chosen) == Fingerprinted.encoded(kept)
+// This is an ordinary function, since a lemma couldn't suppose that `filter` returns.
+pub fn left_out_labels_are_as_if_never_put_in(chosen: Selection, all: Map<Text, Text>) -> Bool {
+  claim result
+
+  // The prover only follows a Map's `filter_map` if it's told what list to expect.
+  entries = fingerprint.kept_entries(all, chosen)
+  prove entries
+    == all.entry_list().filter(label => chosen.labels.keeps(label.key)).map(label => entry(label))
+
+  kept = all.filter((name, _) => chosen.labels.keeps(name))
+  Fingerprinted.encoded_under(all, chosen) == Fingerprinted.encoded(kept)
+}
+
+fn entry(label: MapEntry<Text, Text>) -> Encoded {
+  encoding.list([label.key.encoded(), label.value.encoded()])
 }
 
 // The rest is about former names.
