@@ -119,7 +119,11 @@ fn put_with_length(edit bytes: List<u8>, piece: [u8]) {
   bytes.extend(piece)
 }
 
-// The rest is for proofs. A lemma that ends in "known" says that joined bytes split only one way.
+// The rest is for proofs. Its laws are about the functions above, for any arguments. Those in
+// proved.stet add that a type's values get to the right one of them, with nothing lost.
+
+// First, the lemmas that the laws use. One that ends in "known" says that joined bytes split only
+// one way.
 
 spec fn with_length(piece: [u8]) -> [u8] { big_endian_bytes(piece.size, 8) + piece }
 
@@ -163,6 +167,15 @@ proof fn items_are_known(a: [Encoded], b: [Encoded]) {
   }
 }
 
+// Laws of alerts and records.
+
+// With `same_bytes_mean_same_fields`, this says that different alerts have different bytes. It also
+// covers one that gives its own `encoded`.
+pub proof fn same_bytes_mean_same_kind(kind_a: Str, a: Encoded, kind_b: Str, b: Encoded) {
+  require alert(kind_a, a) == alert(kind_b, b)
+  claim kind_a == kind_b and a == b
+}
+
 pub proof fn field_order_is_ignored(a: [Field], b: [Field]) {
   require is_permutation(a, b)
   claim record(a) == record(b)
@@ -177,21 +190,20 @@ pub proof fn same_bytes_mean_same_fields(a: [Field], b: [Field]) {
   fields_are_known(a.sorted(), b.sorted())
 }
 
+// Laws of optionals, variants and collections.
+
 pub proof fn absent_is_not_present(value: Encoded) { claim absent() != present(value) }
 
-pub proof fn same_bytes_mean_same_alert(kind_a: Str, a: [Field], kind_b: Str, b: [Field]) {
-  require alert(kind_a, record(a)) == alert(kind_b, record(b))
-  claim kind_a == kind_b and is_permutation(a, b)
-
-  // The kind's length says where it ends, and what follows is the record.
-  first_piece_is_known(kind_a, record(a).bytes, kind_b, record(b).bytes)
-  same_bytes_mean_same_fields(a, b)
+pub proof fn same_bytes_mean_same_present_value(a: Encoded, b: Encoded) {
+  require present(a) == present(b)
+  claim a == b
 }
 
-// This covers an alert that gives its own `encoded`, too.
-pub proof fn same_bytes_mean_same_kind(kind_a: Str, a: Encoded, kind_b: Str, b: Encoded) {
-  require alert(kind_a, a) == alert(kind_b, b)
-  claim kind_a == kind_b and a == b
+pub proof fn same_bytes_mean_same_case(case_a: Str, a: [Field], case_b: Str, b: [Field]) {
+  require variant(case_a, a) == variant(case_b, b)
+  claim case_a == case_b and is_permutation(a, b)
+
+  same_bytes_mean_same_fields(a, b)
 }
 
 pub proof fn same_bytes_mean_same_list(a: [Encoded], b: [Encoded]) {
@@ -211,9 +223,13 @@ pub proof fn only_order_is_ignored_in_sets_and_maps(a: [Encoded], b: [Encoded]) 
   }
 }
 
+// Laws of simple values.
+
 pub proof fn only_equal_texts_have_the_same_bytes(a: Str, b: Str) {
   claim (text(a) == text(b)) == (a == b)
 }
+
+pub proof fn true_is_not_false() { claim boolean(true) != boolean(false) }
 
 pub proof fn only_equal_integers_have_the_same_bytes(a: i128, b: i128) {
   claim (integer(a) == integer(b)) == (a == b)
@@ -222,8 +238,6 @@ pub proof fn only_equal_integers_have_the_same_bytes(a: i128, b: i128) {
 pub proof fn only_equal_floats_have_the_same_bytes(a: F64, b: F64) {
   claim (float(a) == float(b)) == (a == b or (a.is_nan() and b.is_nan()))
 }
-
-pub proof fn true_is_not_false() { claim boolean(true) != boolean(false) }
 
 pub proof fn only_equal_durations_have_the_same_bytes(a: Duration, b: Duration) {
   claim (duration(a) == duration(b)) == (a == b)
@@ -237,18 +251,7 @@ pub proof fn only_equal_monotonic_times_have_the_same_bytes(a: MonotonicTime, b:
   claim (monotonic(a) == monotonic(b)) == (a == b)
 }
 
-pub proof fn same_bytes_mean_same_present_value(a: Encoded, b: Encoded) {
-  require present(a) == present(b)
-  claim a == b
-}
-
-pub proof fn same_bytes_mean_same_case(case_a: Str, a: [Field], case_b: Str, b: [Field]) {
-  require variant(case_a, a) == variant(case_b, b)
-  claim case_a == case_b and is_permutation(a, b)
-
-  same_bytes_mean_same_fields(a, b)
-}
-
+// Values of different sorts never have the same bytes.
 pub proof fn each_sort_begins_with_its_own_tag(
   words: Str,
   whole: i128,

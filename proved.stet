@@ -1,8 +1,57 @@
-// A proof can only follow the walk over a record's fields for a type that's given, so these laws
-// are about sample alerts. Users of the package can't import this file.
+// Laws about how the package reads values, and so gets them to the functions in encoding.stet.
+// Those about simple values hold for every value of their types. A proof can only follow the walk
+// over a type's parts if that type is given, so the others are about samples. Users of the package
+// can't import this file.
 import ./encoding { Encoded, Field }
 import ./fingerprint { Fingerprinted, Grouping, TeamKey }
 import ./selection { Selection }
+
+// Simple values. The `only_equal_…` laws in encoding.stet would still hold if a type's line called
+// the wrong function, or trimmed or rounded its value first. These rule that out.
+
+// A lemma sees a Text or a Str parameter as bytes, but a field keeps its type.
+pub data Texts { owned: Text, borrowed: Str }
+
+pub proof fn different_texts_have_different_bytes(a: Texts, b: Texts) {
+  claim (a.owned.encoded() == b.owned.encoded()) == (a.owned == b.owned)
+  claim (a.borrowed.encoded() == b.borrowed.encoded()) == (a.borrowed == b.borrowed)
+}
+
+pub proof fn different_bools_have_different_bytes(a: Bool, b: Bool) {
+  claim (a.encoded() == b.encoded()) == (a == b)
+}
+
+// With `only_equal_integers_have_the_same_bytes`, this says that an integer's bytes identify its
+// value, whatever its width.
+pub proof fn every_width_of_integer_is_encoded_alike(
+  unsigned: (u8, u16, u32, u64),
+  signed: (i8, i16, i32, Int, i128),
+) {
+  claim unsigned.0.encoded() == encoding.integer(unsigned.0)
+  claim unsigned.1.encoded() == encoding.integer(unsigned.1)
+  claim unsigned.2.encoded() == encoding.integer(unsigned.2)
+  claim unsigned.3.encoded() == encoding.integer(unsigned.3)
+  claim signed.0.encoded() == encoding.integer(signed.0)
+  claim signed.1.encoded() == encoding.integer(signed.1)
+  claim signed.2.encoded() == encoding.integer(signed.2)
+  claim signed.3.encoded() == encoding.integer(signed.3)
+  claim signed.4.encoded() == encoding.integer(signed.4)
+}
+
+pub proof fn different_floats_have_different_bytes(a: F64, b: F64) {
+  claim (a.encoded() == b.encoded()) == (a == b or (a.is_nan() and b.is_nan()))
+}
+
+pub proof fn different_times_have_different_bytes(
+  a: (Duration, Moment, MonotonicTime),
+  b: (Duration, Moment, MonotonicTime),
+) {
+  claim (a.0.encoded() == b.0.encoded()) == (a.0 == b.0)
+  claim (a.1.encoded() == b.1.encoded()) == (a.1 == b.1)
+  claim (a.2.encoded() == b.2.encoded()) == (a.2 == b.2)
+}
+
+// A whole alert.
 
 pub data DiskFull { host: Text, fired_at: Moment, mount: Text?, used_percent: F64 }
 pub data Reordered { used_percent: F64, mount: Text?, fired_at: Moment, host: Text }
@@ -31,7 +80,8 @@ pub proof fn different_alerts_have_different_bytes(a: DiskFull, b: DiskFull) {
   require fingerprint.hashed_bytes(a) == fingerprint.hashed_bytes(b)
   claim a.host == b.host and a.mount == b.mount
 
-  encoding.same_bytes_mean_same_alert("disk_full", stable_fields(a), "disk_full", stable_fields(b))
+  encoding.same_bytes_mean_same_kind("disk_full", a.encoded(), "disk_full", b.encoded())
+  encoding.same_bytes_mean_same_fields(stable_fields(a), stable_fields(b))
   permutation_has_same_items(stable_fields(a), stable_fields(b))
 }
 
@@ -42,60 +92,9 @@ spec fn stable_fields(alert: DiskFull) -> [Field] {
   ]
 }
 
-// A field of each type whose encoding is proved to lose nothing.
-pub data Scalars {
-  text: Text,
-  borrowed: Str,
-  is_primary: Bool,
-  unsigned: (u8, u16, u32, u64),
-  signed: (i8, i16, i32, Int, i128),
-  limit: F64,
-  window: Duration,
-  since: Moment,
-  booted: MonotonicTime,
-}
+// Records and collections inside an alert.
 
-pub proof fn different_texts_and_bools_have_different_bytes(a: Scalars, b: Scalars) {
-  claim (a.text.encoded() == b.text.encoded()) == (a.text == b.text)
-  claim (a.borrowed.encoded() == b.borrowed.encoded()) == (a.borrowed == b.borrowed)
-  claim (a.is_primary.encoded() == b.is_primary.encoded()) == (a.is_primary == b.is_primary)
-}
-
-// So an integer's bytes identify its value, whatever its width.
-pub proof fn every_width_of_integer_is_encoded_alike(a: Scalars) {
-  claim a.unsigned.0.encoded() == encoding.integer(a.unsigned.0)
-  claim a.unsigned.1.encoded() == encoding.integer(a.unsigned.1)
-  claim a.unsigned.2.encoded() == encoding.integer(a.unsigned.2)
-  claim a.unsigned.3.encoded() == encoding.integer(a.unsigned.3)
-  claim a.signed.0.encoded() == encoding.integer(a.signed.0)
-  claim a.signed.1.encoded() == encoding.integer(a.signed.1)
-  claim a.signed.2.encoded() == encoding.integer(a.signed.2)
-  claim a.signed.3.encoded() == encoding.integer(a.signed.3)
-  claim a.signed.4.encoded() == encoding.integer(a.signed.4)
-}
-
-pub proof fn different_floats_have_different_bytes(a: F64, b: F64) {
-  claim (a.encoded() == b.encoded()) == (a == b or (a.is_nan() and b.is_nan()))
-}
-
-pub proof fn different_times_have_different_bytes(a: Scalars, b: Scalars) {
-  claim (a.window.encoded() == b.window.encoded()) == (a.window == b.window)
-  claim (a.since.encoded() == b.since.encoded()) == (a.since == b.since)
-  claim (a.booted.encoded() == b.booted.encoded()) == (a.booted == b.booted)
-}
-
-pub proof fn the_same_integers_make_the_same_heap(a: Heap<Int>, b: Heap<Int>) {
-  require is_permutation(a.unordered(), b.unordered())
-  claim a.encoded() == b.encoded()
-
-  in_a = a.unordered().map(item => item.encoded())
-  in_b = b.unordered().map(item => item.encoded())
-  permutation_map(a.unordered(), b.unordered(), item => item.encoded())
-  permutation_sorted(in_a.sorted(), in_b.sorted(), (x, y) => x < y)
-}
-
-// The next part is about records inside an alert. These two have private fields, in opposite
-// orders.
+// These two have private fields, in opposite orders.
 pub type Probe { attempt: Int, region: Text, port: u16 }
 pub type ReorderedProbe { port: u16, region: Text, attempt: Int }
 
@@ -150,6 +149,16 @@ pub proof fn a_deque_of_records_is_a_list_of_them(a: Probes<Probe>) {
   claim a.deque.encoded() == a.list.encoded()
 }
 
+pub proof fn the_same_integers_make_the_same_heap(a: Heap<Int>, b: Heap<Int>) {
+  require is_permutation(a.unordered(), b.unordered())
+  claim a.encoded() == b.encoded()
+
+  in_a = a.unordered().map(item => item.encoded())
+  in_b = b.unordered().map(item => item.encoded())
+  permutation_map(a.unordered(), b.unordered(), item => item.encoded())
+  permutation_sorted(in_a.sorted(), in_b.sorted(), (x, y) => x < y)
+}
+
 pub proof fn order_in_a_heap_of_records_is_ignored(a: Probes<Probe>, b: Probes<ReorderedProbe>) {
   spec in_a = a.heap.unordered().map(probe => probe.encoded())
   spec in_b = b.heap.unordered().map(probe => probe.encoded())
@@ -195,7 +204,7 @@ pub proof fn a_held_record_keeps_the_fingerprint(a: Probe, b: ReorderedProbe, ke
   only_stable_fields_of_a_held_record_count(a, b)
 }
 
-// The next part is about groupings. Each law holds for every grouping that could be read.
+// Groupings. Each law holds for every grouping that could be read.
 
 spec fn leaves_in(chosen: Selection, name: Str) -> Bool {
   not (chosen.part(name) is some(part) and part.is_ignored)
@@ -238,6 +247,9 @@ pub proof fn a_grouping_never_hides_a_field_that_it_leaves_in(
     "disk_full",
     b.encoded_under(chosen),
   )
+
+  // This step makes the proof quicker and steadier.
+  prove encoding.record(in_a) == encoding.record(in_b)
   encoding.same_bytes_mean_same_fields(in_a, in_b)
   permutation_has_same_items(in_a, in_b)
   if leaves_in(chosen, "host") {
@@ -306,7 +318,7 @@ fn entry(label: MapEntry<Text, Text>) -> Encoded {
   encoding.list([label.key.encoded(), label.value.encoded()])
 }
 
-// The rest is about former names.
+// Former names.
 
 pub data Renamed { node: Text, fired_at: Moment, folder: Text?, used_percent: F64 }
 
