@@ -82,7 +82,6 @@ pub proof fn different_alerts_have_different_bytes(a: DiskFull, b: DiskFull) {
 
   encoding.same_bytes_mean_same_kind("disk_full", a.encoded(), "disk_full", b.encoded())
   encoding.same_bytes_mean_same_fields(stable_fields(a), stable_fields(b))
-  permutation_has_same_items(stable_fields(a), stable_fields(b))
 }
 
 spec fn stable_fields(alert: DiskFull) -> [Field] {
@@ -349,8 +348,9 @@ pub proof fn a_renaming_never_joins_different_alerts(before: DiskFull, after: Re
   require fingerprint.hashed_bytes(after) == fingerprint.hashed_bytes(before)
   claim before.host == after.node and before.mount == after.folder
 
-  // The new alert has the bytes that it would have had before, and those were its alone.
   same = DiskFull { ..before, host: after.node, mount: after.folder }
+
+  // The new alert has the bytes that it would have had before, and those were its alone.
   renamed_fields_keep_their_bytes(same, after)
   different_alerts_have_different_bytes(before, same)
 }
