@@ -1,9 +1,8 @@
 // The rules about whole alerts, as a user of the package sees them.
 import fingerprint { Fingerprinted, TeamKey }
 import siphash
+import ./helpers { key }
 import ./other_team
-
-const key = TeamKey.from_bytes([7; 16])
 
 data DiskFull { host: Text, mount: Text, note: Text? = none }
 data Reordered { note: Text?, mount: Text, host: Text }
@@ -45,9 +44,10 @@ test "an absent field differs from an empty one" (host: Text, mount: Text) {
 
 test "every byte of the key matters" {
   var bytes: [u8; 16] = [7; 16]
-  bytes[each(0..16)] = 8
   alert = DiskFull { host: "db1", mount: "/" }
-  expect fingerprint.of(alert, key) != fingerprint.of(alert, TeamKey.from_bytes(bytes))
+  before = fingerprint.of(alert, TeamKey.from_bytes(bytes))
+  bytes[each(0..16)] = 8
+  expect fingerprint.of(alert, TeamKey.from_bytes(bytes)) != before
 }
 
 data HostDown { host: Text }

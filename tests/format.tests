@@ -8,7 +8,7 @@ import sorted
 import system
 import time
 import uuid
-import ./helpers { bytes_of, deque_of, holding, piece, pieces, texts }
+import ./helpers { bytes_of, deque_of, holding, holding_case, piece, pieces, texts }
 
 // Each of these would be changed by trimming, folding case, normalizing, escaping or cutting short.
 const awkward_texts: List<Text> = [
@@ -178,14 +178,11 @@ test "a tuple's parts are called by their positions, which are sorted as text" {
 
 type Cause = unknown | timed_out(Text, Int) | killed(signal: u8, by_user: Text)
 
-fn variant(case: Str, values: [Text]) -> List<u8> {
-  holding(concat(["v", piece(case), piece(texts("r", values))]))
-}
-
 test "a variant is its case's name, and a record of what it holds" {
-  expect bytes_of(Cause.unknown) == variant("unknown", [])
-  expect bytes_of(Cause.timed_out("dns", 5)) == variant("timed_out", ["0", "tdns", "1", "n5"])
-  expect bytes_of(Cause.killed(9, "ann")) == variant("killed", ["by_user", "tann", "signal", "n9"])
+  expect bytes_of(Cause.unknown) == holding_case("unknown", [])
+  expect bytes_of(Cause.timed_out("dns", 5)) == holding_case("timed_out", ["0", "tdns", "1", "n5"])
+  expect bytes_of(Cause.killed(9, "ann"))
+    == holding_case("killed", ["by_user", "tann", "signal", "n9"])
 }
 
 pub type Tag { name: Text }
@@ -210,8 +207,8 @@ test "a type with public fields is those, even if it has a text form" {
   expect bytes_of(time.Date { year: 2027, month: 1, day: 7 })
     == holding(texts("r", ["day", "n7", "month", "n1", "year", "n2027"]))
   expect bytes_of(uuid.Uuid { high: 1, low: 2 }) == holding(texts("r", ["high", "n1", "low", "n2"]))
-  expect bytes_of(addr.Addr.v4(1)) == variant("v4", ["0", "n1"])
-  expect bytes_of(addr.Addr.v6(1, 2)) == variant("v6", ["0", "n1", "1", "n2"])
+  expect bytes_of(addr.Addr.v4(1)) == holding_case("v4", ["0", "n1"])
+  expect bytes_of(addr.Addr.v6(1, 2)) == holding_case("v6", ["0", "n1", "1", "n2"])
 }
 
 test "a SortedSet and a Heap are lists, and a SortedMap is a Map" {
@@ -223,7 +220,7 @@ test "a SortedSet and a Heap are lists, and a SortedMap is a Map" {
   expect bytes_of(ports) == holding(pieces("k", [texts("l", ["n80", "b1"])]))
 }
 
-fn id_map(entries: [(Int, Int, Text)]) -> List<u8> {
+fn holding_id_map(entries: [(Int, Int, Text)]) -> List<u8> {
   pairs = entries.map(((slot, reuses, value)) => {
     pieces("r", ["0", texts("r", ["0", "n{slot}", "1", "n{reuses}"]), "1", "t{value}".bytes])
   })
@@ -235,12 +232,12 @@ test "an IdMap is its ids and values in order of id, and an empty list" {
   var map = idmap.IdMap<Text>.new()
   ids = List.filled_by(12, i => map.add("{20 - i}"))
   entries = List.filled_by(12, i => (i, 0, "{20 - i}"))
-  expect bytes_of(map) == id_map(entries)
+  expect bytes_of(map) == holding_id_map(entries)
 
   _ = map.remove(ids[0])
-  expect bytes_of(map) == id_map(entries[1..])
+  expect bytes_of(map) == holding_id_map(entries[1..])
   _ = map.add("new")
-  expect bytes_of(map) == id_map(entries[1..] + [(0, 1, "new")])
+  expect bytes_of(map) == holding_id_map(entries[1..] + [(0, 1, "new")])
 }
 
 type Port = Int where 0 <= it <= 65_535

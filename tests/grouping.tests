@@ -1,7 +1,6 @@
 // Reading a grouping, and leaving out a record's fields.
-import fingerprint { Fingerprinted, Grouping, InvalidGrouping, TeamKey }
-
-const key = TeamKey.from_hex("000102030405060708090a0b0c0d0e0f")
+import fingerprint { Fingerprinted, Grouping, InvalidGrouping }
+import ./helpers { key, refusal }
 
 data Disk { host: Text, mount: Text, sample: Int }
 data Copying { from_disk: Disk, to_disk: Disk, range: (Int, Int), last: Disk }
@@ -90,23 +89,18 @@ test "a path that the type doesn't have is refused" {
   }
 }
 
-fn refusal(text: Str) -> Text {
-  _ = Grouping<Copying>.read(text) catch e { return "{e}" }
-  panic("it should have been refused")
-}
-
 test "the first bad line is reported, whichever way it's bad" {
   newline: Str = each("\n", "\r\n")
-  expect refusal(["# why", "", "ignore rnage", "drop range"].join(newline))
+  expect refusal<Copying>(["# why", "", "ignore rnage", "drop range"].join(newline))
     == "line 3: the alert's type has no rnage at that place in the path"
-  expect refusal(["ignore range", "drop range", "ignore rnage"].join(newline))
+  expect refusal<Copying>(["ignore range", "drop range", "ignore rnage"].join(newline))
     == "line 2: a rule is `ignore PATH`, `ignore PATH[LABELS]` or `only PATH[LABELS]`"
 }
 
-expect refusal("ignore range[*_id]")
+expect refusal<Copying>("ignore range[*_id]")
   == `line 1: the label "*_id" is empty, or has whitespace, a bracket or an inner *`
 
-expect refusal("ignore range[a]")
+expect refusal<Copying>("ignore range[a]")
   == "line 1: the path doesn't lead to a map with text keys, so it has no labels"
 
 data Stuck { host: Text, describe: fn(Int) -> Text }

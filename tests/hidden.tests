@@ -1,8 +1,7 @@
 // Records with public fields that the package can't tell from a type that hides its fields, and how
 // README.md says to make those count. The fingerprints were given by the owner.
-import fingerprint { Fingerprinted, Grouping, TeamKey }
-
-const key = TeamKey.from_hex("000102030405060708090a0b0c0d0e0f")
+import fingerprint { Fingerprinted, Grouping }
+import ./helpers { key }
 
 // Stands for another library's trait.
 trait Searchable reads {}

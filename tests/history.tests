@@ -1,12 +1,10 @@
 // A collection is hashed by what it holds, and not by the calls that got it there.
 import bitset
-import fingerprint { Fingerprinted, TeamKey }
+import fingerprint { Fingerprinted }
 import idmap
 import random
 import sorted
-import ./helpers { bytes_of }
-
-const key = TeamKey.from_bytes([7; 16])
+import ./helpers { bytes_of, key }
 
 data PortsClosed { ports: Heap<Int> }
 

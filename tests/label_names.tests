@@ -1,6 +1,7 @@
 // Which characters a grouping may have in a label's name. The fingerprints were given by the owner.
 import fingerprint { Grouping, InvalidGrouping }
 import ./crash { Crash, api_and_web }
+import ./helpers { bad_line, refusal }
 
 test "a label's name can't have a quotation mark or an invisible character" {
   line: Str = each(
@@ -24,16 +25,13 @@ test "reading fails at the line that has such a name" {
   expect Grouping<Crash>.read(text) fails InvalidGrouping { line: 2, .. }
 }
 
-fn refusal(name: Str) -> Text {
-  _ = Grouping<Crash>.read("only labels[{name}]") catch e { return "{e}" }
-  panic("it should have been refused")
-}
-
 test "the message says which sort of character was found" {
-  expect refusal("'trace_*'") == `line 1: the label "'trace_*'" has a quotation mark`
-  expect refusal("a\u{1b}").ends_with(" has a control character, U+001B")
-  expect refusal("a*\u{200b}").ends_with(" has an invisible character, U+200B")
-  expect refusal("a\tb").ends_with(" is empty, or has whitespace, a bracket or an inner *")
+  expect refusal<Crash>("only labels['trace_*']")
+    == `line 1: the label "'trace_*'" has a quotation mark`
+  expect refusal<Crash>("only labels[a\u{1b}]").ends_with(" has a control character, U+001B")
+  expect refusal<Crash>("only labels[a*\u{200b}]").ends_with(" has an invisible character, U+200B")
+  expect refusal<Crash>("only labels[a\tb]")
+    .ends_with(" is empty, or has whitespace, a bracket or an inner *")
 }
 
 test "such characters may be in a comment, around a name as whitespace, or a byte order mark" {
@@ -50,7 +48,8 @@ test "such characters may be in a comment, around a name as whitespace, or a byt
 test "the last name of a long list is checked for quotation marks too" {
   others = "service, team, region, namespace, container"
   expect api_and_web("only labels[{others}, zone]")[0] == 0xfd585b0ad6095d41
-  expect refusal("{others}, 'zone'") == `line 1: the label "'zone'" has a quotation mark`
+  expect refusal<Crash>("only labels[{others}, 'zone']")
+    == `line 1: the label "'zone'" has a quotation mark`
 }
 
 test "a misspelled name isn't noticed, so in an `only` it joins different alerts" {
@@ -77,15 +76,10 @@ fn every_char() -> List<Char> {
   List.filled_by(0x11_0000, code => u32(code)).filter_map(code => Char.of(code))
 }
 
-fn bad_line(text: Str) -> Int? {
-  _ = Grouping<Crash>.read(text) catch e { return e.line }
-  none
-}
-
 test "of all characters, only those, whitespace, a bracket or an inner * make a name bad" {
   for c in every_char() {
     is_allowed = not (misleads(c) or c.is_space() or c is '[' | ']' | '*')
-    expect (bad_line("only labels[a{c}b]") is none) == is_allowed
+    expect (bad_line<Crash>("only labels[a{c}b]") is none) == is_allowed
   }
 }
 
@@ -94,7 +88,7 @@ test "each is refused anywhere in a name, and in any rule" {
   for c in every_char().filter(c => misleads(c) and not c.is_space()) {
     for name in ["{c}", "{c}a", "a{c}", "a{c}b", "{c}*", "a{c}*", "a*{c}", " {c} "] {
       for list in [name, "{name}, ok", "ok,{name}"] {
-        expect bad_line("ignore cluster\n{head}[{list}]") == 2
+        expect bad_line<Crash>("ignore cluster\n{head}[{list}]") == 2
       }
     }
   }

@@ -1,41 +1,21 @@
 // Leaving labels out of a map. The fingerprints in hex were given by the owner.
-import fingerprint { Fingerprinted, Grouping, InvalidGrouping, TeamKey }
-import idmap
+import fingerprint { Fingerprinted, Grouping, InvalidGrouping }
 import net
 import sorted
-import ./helpers { bytes_of, bytes_under, problem_with }
-
-const key = TeamKey.from_hex("000102030405060708090a0b0c0d0e0f")
-
-type Labels = Map<Text, Text>
-
-// Reads labels such as "service=api pod=a".
-fn labels(text: Str) -> Labels {
-  Map.of(text.words().list(), word => ("{word.cut('=').0}", "{word.cut('=').1 else ""}"))
-}
-
-data Crash { cluster: Text, labels: Labels, fired_at: Moment }
-
-Crash is Fingerprinted {
-  kind = "pod_crash"
-  fired_at as :volatile
-}
+import ./crash { Crash, Labels, crash_with, labels }
+import ./helpers { bytes_of, bytes_under, id_map_of, key, problem_with, sorted_map_of }
 
 const crash_a = "service=api pod=api-7f9 trace_id=41"
 
-fn crash(text: Str, cluster: Str = "eu1") -> Crash {
-  Crash { cluster, labels: labels(text), fired_at: Moment.epoch() }
-}
-
 test "`ignore` leaves out the labels that it names, byte for byte or by how they begin" {
   grouping = Grouping<Crash>.read("ignore labels[pod, trace_*]")
-  expect grouping.of(crash(crash_a), key) == 0xfd585b0ad6095d41
-  expect grouping.of(crash("service=api pod=api-c22 trace_=9"), key) == 0xfd585b0ad6095d41
-  expect grouping.of(crash("service=api"), key) == 0xfd585b0ad6095d41
-  expect fingerprint.of(crash("service=api"), key) == 0xfd585b0ad6095d41
-  expect grouping.of(crash("service=web pod=api-7f9 trace_id=41"), key) == 0x1e934c2ec0320d34
-  expect grouping.of(crash("service=api Pod=x"), key) == 0x305375726a1c9ac4
-  expect grouping.of(crash("service=api pods=2"), key) == 0x16b6376d5fb93d36
+  expect grouping.of(crash_with(crash_a), key) == 0xfd585b0ad6095d41
+  expect grouping.of(crash_with("service=api pod=api-c22 trace_=9"), key) == 0xfd585b0ad6095d41
+  expect grouping.of(crash_with("service=api"), key) == 0xfd585b0ad6095d41
+  expect fingerprint.of(crash_with("service=api"), key) == 0xfd585b0ad6095d41
+  expect grouping.of(crash_with("service=web pod=api-7f9 trace_id=41"), key) == 0x1e934c2ec0320d34
+  expect grouping.of(crash_with("service=api Pod=x"), key) == 0x305375726a1c9ac4
+  expect grouping.of(crash_with("service=api pods=2"), key) == 0x16b6376d5fb93d36
 }
 
 test "`only` lines add up, and `ignore` wins, in any order" {
@@ -43,19 +23,19 @@ test "`only` lines add up, and `ignore` wins, in any order" {
   lines.swap(0, each(0..3))
   lines.swap(1, each(1..3))
   grouping = Grouping<Crash>.read(lines.join("\n"))
-  expect grouping.of(crash(crash_a), key) == 0xfd585b0ad6095d41
-  expect grouping.of(crash("{crash_a} team="), key) == 0x7dbd146165ed5694
+  expect grouping.of(crash_with(crash_a), key) == 0xfd585b0ad6095d41
+  expect grouping.of(crash_with("{crash_a} team="), key) == 0x7dbd146165ed5694
 }
 
 test "a field and labels can be left out together" {
   grouping = Grouping<Crash>.read("ignore cluster\nonly labels[service]")
-  expect grouping.of(crash(crash_a, each("eu1", "us2")), key) == 0x16eaf203849b9d39
+  expect grouping.of(crash_with(crash_a, each("eu1", "us2")), key) == 0x16eaf203849b9d39
 }
 
 test "an alert that no rule touches keeps its fingerprint" {
   text: Str = each("", "# a comment", "ignore fired_at", "ignore labels[node]", "only labels[*]")
-  expect Grouping<Crash>.read(text).of(crash(crash_a), key) == 0x977fb46c435767c8
-  expect fingerprint.of(crash(crash_a), key) == 0x977fb46c435767c8
+  expect Grouping<Crash>.read(text).of(crash_with(crash_a), key) == 0x977fb46c435767c8
+  expect fingerprint.of(crash_with(crash_a), key) == 0x977fb46c435767c8
 }
 
 data Note { labels: Labels? }
@@ -147,17 +127,11 @@ test "a map has labels only if its keys are texts" {
   expect problem_with<Probe>(rule) == :no_labels
 }
 
-fn sorted_map<V: Copy>(map: Map<Text, V>) -> sorted.SortedMap<Text, V> {
-  var result = sorted.SortedMap<Text, V>.new()
-  for name, value in map { _ = result.put(name, value) }
-  result
-}
-
 test "the map may be sorted, and its keys may be borrowed or wrapped" {
   rule: Str = each("ignore value[pod]", "only value[zone]")
   expected = bytes_of(Map<Text, Int>.of_pairs([("zone", 2)]))
   map = Map<Text, Int>.of_pairs([("pod", 1), ("zone", 2)])
-  expect bytes_under(rule, sorted_map(map)) == expected
+  expect bytes_under(rule, sorted_map_of(map)) == expected
   expect bytes_under(rule, Map<Str, Int>.of_pairs([("pod", 1), ("zone", 2)])) == expected
   expect bytes_under(rule, Map<Name, Int>.of_pairs([("pod", 1), ("zone", 2)])) == expected
   expect bytes_under(rule, Map.of_pairs([(Tag("pod"), 1), (Tag("zone"), 2)])) == expected
@@ -165,17 +139,11 @@ test "the map may be sorted, and its keys may be borrowed or wrapped" {
     == expected
 }
 
-fn id_map(take value: Labels) -> idmap.IdMap<Labels> {
-  var map = idmap.IdMap<Labels>.new()
-  _ = map.add(value)
-  map
-}
-
 test "labels belong to the first map after the last name" {
   rule = "ignore value[pod]"
   (all, kept) = (labels("pod=a zone=west"), labels("zone=west"))
   expect bytes_under(rule, [Frozen.of(some(all))]) == bytes_of([some(kept)])
-  expect bytes_under(rule, id_map(all)) == bytes_of(id_map(kept))
+  expect bytes_under(rule, id_map_of([all])) == bytes_of(id_map_of([kept]))
   expect bytes_under(rule, Map<Text, Labels>.of_pairs([("pod", all), ("zone", all)]))
     == bytes_of(Map<Text, Labels>.of_pairs([("zone", all)]))
   expect problem_with<Map<Int, Labels>>(rule) == :no_labels
@@ -187,7 +155,7 @@ test "a path goes on through a map's values, and leaves its keys alone" {
   by_name = Map<Text, Probe>.of_pairs([("pod", all)])
   expected = bytes_of(Map<Text, Probe>.of_pairs([("pod", kept)]))
   expect bytes_under(rule, by_name) == expected
-    and bytes_under(rule, sorted_map(by_name)) == expected
+    and bytes_under(rule, sorted_map_of(by_name)) == expected
 
   pairs = Map.of_pairs([((1, 2), (3, each(4, 5)))])
   expect bytes_under("ignore value.1", pairs)

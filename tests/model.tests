@@ -2,7 +2,7 @@
 // README.md by hand, and asks every rule about every field and label.
 import fingerprint { Fingerprinted, Grouping }
 import random
-import ./helpers { piece, pieces }
+import ./helpers { bad_line, piece, pieces }
 
 data Source { host: Int, labels: Map<Text, Int>, notes: Int = 0 }
 type Cause = unknown | disk(Source) | nfs(Source, Int)
@@ -236,11 +236,6 @@ test "after a renaming, an alert has the bytes that it had, under the same rules
   }
 }
 
-fn bad_line(text: Str) -> Int? {
-  _ = Grouping<Alert>.read(text) catch e { return e.line }
-  none
-}
-
 const junk_pool: List<Text> = ["", " ", "[", "]", ",", "*", ".", "#", "\r", "é", ".0", "only "]
 
 test "a damaged text fails at the first line that would fail alone" (seed: u64, junk: Text) {
@@ -258,6 +253,6 @@ test "a damaged text fails at the first line that would fail alone" (seed: u64, 
   })
 
   // A byte order mark is only dropped from the start of a text, so no line is put there.
-  first = lines.find_where(line => bad_line("\n{line}") is not none)
-  expect bad_line("\n{lines.join("\n")}") == first.map(index => index + 2)
+  first = lines.find_where(line => bad_line<Alert>("\n{line}") is not none)
+  expect bad_line<Alert>("\n{lines.join("\n")}") == first.map(index => index + 2)
 }

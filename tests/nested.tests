@@ -2,7 +2,7 @@
 import fingerprint { Fingerprinted }
 import idmap
 import sorted
-import ./helpers { bytes_of, deque_of, holding, pieces, texts }
+import ./helpers { bytes_of, deque_of, holding, pieces, sorted_map_of, texts }
 
 // The volatile field is first, so it's what orders a Probe.
 data Probe { attempt: u8, region: u8, port: u8 }
@@ -93,17 +93,11 @@ fn held<T: Fingerprinted + Key + Ordered + Copy + Owned>(holder: Holder, a: T, b
       for item in items { _ = map.add(item) }
       bytes_of(map)
     }
-    :sorted_map_key => bytes_of(sorted_map<T, Int>([(a, 1), (b, 2)]))
-    :sorted_map_value => bytes_of(sorted_map<Int, T>([(1, a), (2, b)]))
+    :sorted_map_key => bytes_of(sorted_map_of(Map<T, Int>.of_pairs([(a, 1), (b, 2)])))
+    :sorted_map_value => bytes_of(sorted_map_of(Map<Int, T>.of_pairs([(1, a), (2, b)])))
     :sorted_set => bytes_of(sorted.SortedSet.of(items))
     :heap => bytes_of(Heap.of(items, (x, y) => x < y))
   }
-}
-
-fn sorted_map<K: Key + Ordered + Copy, V: Copy>(entries: [(K, V)]) -> sorted.SortedMap<K, V> {
-  var map = sorted.SortedMap<K, V>.new()
-  for (key, value) in entries { _ = map.put(key, value) }
-  map
 }
 
 const east = Probe { attempt: 1, region: 2, port: 1 }
@@ -210,7 +204,7 @@ test "a Heap's order is ignored however deep in its items the records are" {
   expect loses_its_order(lists.map(items => Custom { items }))
   expect loses_its_order(probes.map(probe => Printed { probe }))
   expect loses_its_order(probes.map(probe => MapEntry { key: 1, value: probe }))
-  expect loses_its_order(probes.map(probe => sorted_map<Int, Probe>([(1, probe)])))
+  expect loses_its_order(probes.map(probe => sorted_map_of(Map<Int, Probe>.of_pairs([(1, probe)]))))
   expect loses_its_order(lists.map(items => sorted.SortedSet.of(items)))
   expect loses_its_order(lists.map(items => Heap.of(items, (x, y) => x < y)))
   expect loses_its_order([Tree([]), Tree([Tree([])])])

@@ -1,9 +1,11 @@
 // What a grouping's path passes through, and where it has to stop.
-import fingerprint { Fingerprinted, Grouping, InvalidGrouping, TeamKey }
+import fingerprint { Fingerprinted, Grouping, InvalidGrouping }
 import idmap
 import sorted
 import time
-import ./helpers { bytes_of, bytes_under, deque_of, holding, piece, pieces, problem_with, texts }
+import ./helpers {
+  bytes_of, bytes_under, deque_of, holding, holding_case, key, piece, pieces, problem_with, texts,
+}
 
 // The first field is what orders these. Marked is what a Probe should be under `ignore pod`.
 data Probe { pod: u8, zone: u8 }
@@ -129,7 +131,6 @@ data Storage { cause: Cause }
 Storage is Fingerprinted { kind = "storage" }
 
 test "a rule touches only its own case" {
-  key = TeamKey.from_hex("000102030405060708090a0b0c0d0e0f")
   grouping = Grouping<Storage>.read("ignore cause.disk.0.mount")
   (cause, expected): (Cause, u64) = each(
     (:disk(Mount { host: "db1", mount: "/var" }), 0xc273b7d045e687e5),
@@ -147,15 +148,11 @@ test "a rule touches only its own case" {
 
 type Exit = unknown | timed_out(Text, Int) | killed(signal: u8, by_user: Text)
 
-fn variant(case: Str, values: [Text]) -> List<u8> {
-  holding(concat(["v", piece(case), piece(texts("r", values))]))
-}
-
 test "a case's part can be ignored, and the others keep their names" {
   rules = "ignore value.timed_out.0\nignore value.killed.by_user"
-  expect bytes_under(rules, Exit.timed_out("dns", 5)) == variant("timed_out", ["1", "n5"])
-  expect bytes_under(rules, Exit.killed(9, "ann")) == variant("killed", ["signal", "n9"])
-  expect bytes_under(rules, Exit.unknown) == variant("unknown", [])
+  expect bytes_under(rules, Exit.timed_out("dns", 5)) == holding_case("timed_out", ["1", "n5"])
+  expect bytes_under(rules, Exit.killed(9, "ann")) == holding_case("killed", ["signal", "n9"])
+  expect bytes_under(rules, Exit.unknown) == holding_case("unknown", [])
 }
 
 test "a path names a case and then one of its parts" {

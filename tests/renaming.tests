@@ -1,11 +1,8 @@
 // Fields and cases that give their former names. The fingerprints in hex were given by the owner.
-import fingerprint { Fingerprinted, Grouping, InvalidGrouping, TeamKey }
+import fingerprint { Fingerprinted, Grouping, InvalidGrouping }
 import sorted
-import ./helpers { bytes_of, bytes_under, problem_with }
-
-const key = TeamKey.from_hex("000102030405060708090a0b0c0d0e0f")
-
-type Labels = Map<Text, Text>
+import ./crash { Labels }
+import ./helpers { bytes_of, bytes_under, key, problem_with, refusal }
 
 const attrs: Labels = Map.of_pairs([("service", "api"), ("pod", "api-7f9"), ("trace_id", "41")])
 const fired_at = Moment.epoch()
@@ -129,11 +126,6 @@ test "a path goes on through a renamed field, whose volatile parts stay so" (ann
     line: 1,
     problem: :only_in_volatile,
   }
-}
-
-fn refusal<Alert: Fingerprinted + record of Fingerprinted>(text: Str) -> Text {
-  _ = Grouping<Alert>.read(text) catch e { return "{e}" }
-  panic("it should have been refused")
 }
 
 test "a path with a new name is refused, and the message gives the name to use" {

@@ -1,8 +1,7 @@
 // Fingerprints that teams may have stored. These numbers were worked out by a separate program,
 // from the format in README.md. If one changes, so do the groups of every alert that's open.
-import fingerprint { Fingerprinted, TeamKey }
-
-const key = TeamKey.from_hex("000102030405060708090a0b0c0d0e0f")
+import fingerprint { Fingerprinted }
+import ./helpers { key }
 
 type Usd = Decimal(2)
 type Cause = unknown | exited(u8)

@@ -1,7 +1,6 @@
 // Fields that are left out of a fingerprint.
-import fingerprint { Fingerprinted, TeamKey }
-
-const key = TeamKey.from_bytes([7; 16])
+import fingerprint { Fingerprinted }
+import ./helpers { key }
 
 data Slow { fired_at: Moment, host: Text, seconds: F64?, port: u16 }
 data SlowWithoutSamples { host: Text, port: u16 }
