@@ -1,7 +1,7 @@
 // Rules 1, 2 and 4 in NOTES.md, for a record that's held in each type that the package accepts.
 import fingerprint { Fingerprinted }
-import idmap
 import sorted
+import ./containers { Both, Container, Custom, Distinct, Hidden, Lent, NonEmpty, held }
 import ./helpers { bytes_of, deque_of, holding, pieces, sorted_map_of, texts }
 
 // The volatile field is first, so it's what orders a Probe.
@@ -17,95 +17,12 @@ fn Probe.reordered(self) -> Reordered {
   Reordered { port: @port, region: @region, attempt: @attempt }
 }
 
-data Pair<T> { first: T, second: T }
-type Both<T> = by_position(T, T) | by_name(first: T, second: T)
-type Distinct<T> = distinct List<T>
-type NonEmpty<T> = List<T> where it.size > 0
-data Borrower<T> { items: read List<T> }
-pub type Lent<T> { items: List<T> }
-pub type Hidden<T> { items: List<T> }
-pub type Custom<T> { items: List<T> }
-
-pub Lent<T: Fingerprinted> is Fingerprinted { may read }
-
-pub Hidden<T: Copy + Owned> is StandIn {
-  fn stand_in(self) -> List<T> { copy @items }
-  fn from_stand_in(take items: List<T>) -> Hidden<T>? { Hidden { items } }
-}
-
-pub Custom<T: Fingerprinted> is Fingerprinted {
-  fn encoded(self) -> fingerprint.Encoded { Fingerprinted.encoded(@items) }
-}
-
-type Holder =
-  | record
-  | tuple
-  | optional
-  | list
-  | slice
-  | array
-  | deque
-  | set
-  | map_key
-  | map_value
-  | case_by_position
-  | case_by_name
-  | box
-  | frozen
-  | distinct_type
-  | refined_type
-  | borrow
-  | private_fields
-  | stand_in
-  | own_encoding
-  | id_map
-  | sorted_map_key
-  | sorted_map_value
-  | sorted_set
-  | heap
-
-// Returns the bytes of an alert that has the two values in the holder.
-fn held<T: Fingerprinted + Key + Ordered + Copy + Owned>(holder: Holder, a: T, b: T) -> List<u8> {
-  items: List<T> = [a, b]
-  match holder {
-    :record => bytes_of(Pair { first: a, second: b })
-    :tuple => bytes_of((a, b))
-    :optional => bytes_of((some(a), some(b)))
-    :list => bytes_of(items)
-    :slice => bytes_of<[T]>(items)
-    :array => bytes_of<[T; 2]>([a, b])
-    :deque => bytes_of(deque_of(items))
-    :set => bytes_of(Set.of(items))
-    :map_key => bytes_of(Map<T, Int>.of_pairs([(a, 1), (b, 2)]))
-    :map_value => bytes_of(Map<Int, T>.of_pairs([(1, a), (2, b)]))
-    :case_by_position => bytes_of(Both<T>.by_position(a, b))
-    :case_by_name => bytes_of(Both<T>.by_name(a, b))
-    :box => bytes_of((Box<T>.of(a), Box<T>.of(b)))
-    :frozen => bytes_of((Frozen<T>.of(a), Frozen<T>.of(b)))
-    :distinct_type => bytes_of(Distinct<T>(items))
-    :refined_type => bytes_of<NonEmpty<T>>(items)
-    :borrow => bytes_of(Borrower { items })
-    :private_fields => bytes_of(Lent { items })
-    :stand_in => bytes_of(Hidden { items })
-    :own_encoding => bytes_of(Custom { items })
-    :id_map => {
-      var map = idmap.IdMap<T>.new()
-      for item in items { _ = map.add(item) }
-      bytes_of(map)
-    }
-    :sorted_map_key => bytes_of(sorted_map_of(Map<T, Int>.of_pairs([(a, 1), (b, 2)])))
-    :sorted_map_value => bytes_of(sorted_map_of(Map<Int, T>.of_pairs([(1, a), (2, b)])))
-    :sorted_set => bytes_of(sorted.SortedSet.of(items))
-    :heap => bytes_of(Heap.of(items, (x, y) => x < y))
-  }
-}
-
 const east = Probe { attempt: 1, region: 2, port: 1 }
 const west = Probe { attempt: 2, region: 1, port: 2 }
 
 test "the order of a held record's fields doesn't matter" (a: Probe, b: Probe) {
-  for holder in Holder.all {
-    expect held(holder, a, b) == held(holder, a.reordered(), b.reordered())
+  for container in Container.all {
+    expect held(container, a, b) == held(container, a.reordered(), b.reordered())
   }
 }
 
@@ -121,44 +38,44 @@ Renamed is Fingerprinted {
 fn Probe.renamed(self) -> Renamed { Renamed { attempt: @attempt, area: @region, socket: @port } }
 
 test "a held record's fields go by their former names" (a: Probe, b: Probe) {
-  for holder in Holder.all {
-    expect held(holder, a, b) == held(holder, a.renamed(), b.renamed())
+  for container in Container.all {
+    expect held(container, a, b) == held(container, a.renamed(), b.renamed())
   }
 }
 
 test "a held record's volatile fields don't matter" (first: u8, second: u8) {
-  for holder in Holder.all {
-    expect held(holder, Probe { ..east, attempt: first }, Probe { ..west, attempt: second })
-      == held(holder, east, west)
+  for container in Container.all {
+    expect held(container, Probe { ..east, attempt: first }, Probe { ..west, attempt: second })
+      == held(container, east, west)
   }
 }
 
 test "neither matters when it changes which record is less" {
-  holder = each(Holder.all)
+  container = each(Container.all)
   later = Probe { ..east, attempt: 3 }
-  expect held(holder, later, west) == held(holder, east, west)
-  expect held(holder, later, west) == held(holder, later.reordered(), west.reordered())
+  expect held(container, later, west) == held(container, east, west)
+  expect held(container, later, west) == held(container, later.reordered(), west.reordered())
 }
 
 test "a held record's other fields do matter" {
-  holder = each(Holder.all)
-  expect held(holder, Probe { ..east, region: 3 }, west) != held(holder, east, west)
-  expect held(holder, east, Probe { ..west, port: 3 }) != held(holder, east, west)
+  container = each(Container.all)
+  expect held(container, Probe { ..east, region: 3 }, west) != held(container, east, west)
+  expect held(container, east, Probe { ..west, port: 3 }) != held(container, east, west)
 }
 
 test "a SortedSet or a Heap of records is a list of them, sorted by their bytes" {
   first = texts("r", ["port", "n1", "region", "n2"])
   second = texts("r", ["port", "n2", "region", "n1"])
   expected = holding(pieces("l", [first, second]))
-  expect held(each(Holder.sorted_set, :heap), Probe { ..east, attempt: 3 }, west) == expected
+  expect held(each(Container.sorted_set, :heap), Probe { ..east, attempt: 3 }, west) == expected
 }
 
 // This is one of the other rules in NOTES.md.
 test "records that differ only in volatile fields each count, even in a set" {
-  holder = each(Holder.set, :sorted_set, :heap)
+  container = each(Container.set, :sorted_set, :heap)
   again = Probe { ..east, attempt: 2 }
-  expect held(holder, east, again) == held(holder, again, Probe { ..east, attempt: 3 })
-  expect not [bytes_of(Set.of([east])), bytes_of([east])].has(held(holder, east, again))
+  expect held(container, east, again) == held(container, again, Probe { ..east, attempt: 3 })
+  expect not [bytes_of(Set.of([east])), bytes_of([east])].has(held(container, east, again))
 }
 
 // Whether a Heap of the two values has the same bytes, whichever comes first.
@@ -199,9 +116,9 @@ test "a Heap's order is ignored however deep in its items the records are" {
   expect loses_its_order(probes.map(probe => Frozen<Probe>.of(probe)))
   expect loses_its_order(lists.map(items => Distinct<Probe>(items)))
   expect loses_its_order<NonEmpty<Probe>>([[east], [west]])
-  expect loses_its_order(lists.map(items => Lent { items }))
-  expect loses_its_order(lists.map(items => Hidden { items }))
-  expect loses_its_order(lists.map(items => Custom { items }))
+  expect loses_its_order(lists.map(items => Lent<Probe>(items)))
+  expect loses_its_order(lists.map(items => Hidden<Probe>(items)))
+  expect loses_its_order(lists.map(items => Custom<Probe>(items)))
   expect loses_its_order(probes.map(probe => Printed { probe }))
   expect loses_its_order(probes.map(probe => MapEntry { key: 1, value: probe }))
   expect loses_its_order(probes.map(probe => sorted_map_of(Map<Int, Probe>.of_pairs([(1, probe)]))))
@@ -219,9 +136,6 @@ fn is_sorted_by_bytes<T: Fingerprinted + Key + Ordered + Copy>(item: T) -> Bool 
 }
 
 Printed is Ordered
-Lent is Ordered
-Hidden is Ordered
-Custom is Ordered
 
 test "so is a SortedSet's" {
   items: List<Probe> = [east]
@@ -230,7 +144,7 @@ test "so is a SortedSet's" {
   expect is_sorted_by_bytes<[Probe; 1]>([east]) and is_sorted_by_bytes<read List<Probe>>(items)
   expect is_sorted_by_bytes(Box<Probe>.of(east)) and is_sorted_by_bytes(Frozen<Probe>.of(east))
   expect is_sorted_by_bytes(Distinct<Probe>(items)) and is_sorted_by_bytes<NonEmpty<Probe>>(items)
-  expect is_sorted_by_bytes(Lent { items }) and is_sorted_by_bytes(Hidden { items })
-  expect is_sorted_by_bytes(Custom { items }) and is_sorted_by_bytes(Printed { probe: east })
+  expect is_sorted_by_bytes(Lent<Probe>(items)) and is_sorted_by_bytes(Hidden<Probe>(items))
+  expect is_sorted_by_bytes(Custom<Probe>(items)) and is_sorted_by_bytes(Printed { probe: east })
   expect is_sorted_by_bytes(Tree([]))
 }

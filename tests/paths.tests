@@ -3,8 +3,9 @@ import fingerprint { Fingerprinted, Grouping, InvalidGrouping }
 import idmap
 import sorted
 import time
+import ./containers { Container, Distinct, NonEmpty, held }
 import ./helpers {
-  bytes_of, bytes_under, deque_of, holding, holding_case, key, piece, pieces, problem_with, texts,
+  bytes_of, bytes_under, holding, holding_case, key, piece, pieces, problem_with, texts,
 }
 
 // The first field is what orders these. Marked is what a Probe should be under `ignore pod`.
@@ -15,60 +16,13 @@ Probe is Ordered
 Marked is Ordered
 Marked is Fingerprinted { pod as :volatile }
 
-type Distinct<T> = distinct List<T>
-type NonEmpty<T> = List<T> where it.size > 0
-
-type Holder =
-  | optional
-  | list
-  | slice
-  | array
-  | deque
-  | set
-  | sorted_set
-  | heap
-  | id_map
-  | box
-  | frozen
-  | distinct_type
-  | refined_type
-  | borrow
-
-// Returns the bytes, under the rules, of an alert that has the two values in the holder.
-fn held<T: Fingerprinted + Key + Ordered + Copy + Owned>(
-  holder: Holder,
-  rules: Str,
-  a: T,
-  b: T,
-) -> List<u8> {
-  items: List<T> = [a, b]
-  match holder {
-    :optional => bytes_under<List<T?>>(rules, [a, none, b])
-    :list => bytes_under(rules, items)
-    :slice => bytes_under<[T]>(rules, items)
-    :array => bytes_under<[T; 2]>(rules, [a, b])
-    :deque => bytes_under(rules, deque_of(items))
-    :set => bytes_under(rules, Set.of(items))
-    :sorted_set => bytes_under(rules, sorted.SortedSet.of(items))
-    :heap => bytes_under(rules, Heap.of(items, (x, y) => x < y))
-    :id_map => {
-      var map = idmap.IdMap<T>.new()
-      for item in items { _ = map.add(item) }
-      bytes_under(rules, map)
-    }
-    :box => bytes_under(rules, Box.of(items))
-    :frozen => bytes_under(rules, Frozen.of(items))
-    :distinct_type => bytes_under(rules, Distinct<T>(items))
-    :refined_type => bytes_under<NonEmpty<T>>(rules, items)
-    :borrow => bytes_under<read List<T>>(rules, items)
-  }
-}
+const entered = Container.all.filter(container => container.passes_paths)
 
 fn Probe.marked(self) -> Marked { Marked { pod: @pod, zone: @zone } }
 
 test "a field is ignored in each item, as if it were volatile" (a: Probe, b: Probe) {
-  for holder in Holder.all {
-    expect held(holder, "ignore value.pod", a, b) == held(holder, "", a.marked(), b.marked())
+  for container in entered {
+    expect held(container, a, b, "ignore value.pod") == held(container, a.marked(), b.marked(), "")
   }
 }
 
@@ -79,36 +33,38 @@ Skipping is Fingerprinted { skip pod }
 
 test "an `ignore` at or inside each item's skipped field does nothing" (a: Skipping, b: Skipping) {
   rule = "ignore value.pod{each("", ".x.0")}{each("", "[a, b*]")}"
-  for holder in Holder.all { expect held(holder, rule, a, b) == held(holder, "", a, b) }
+  for container in entered {
+    expect held(container, a, b, rule) == held(container, a, b, "")
+  }
 }
 
-fn without_pods(holder: Holder, a: (u8, u8), b: (u8, u8)) -> List<u8> {
-  held(holder, "ignore value.pod", Probe { pod: a.0, zone: a.1 }, Probe { pod: b.0, zone: b.1 })
+fn without_pods(container: Container, a: (u8, u8), b: (u8, u8)) -> List<u8> {
+  held(container, Probe { pod: a.0, zone: a.1 }, Probe { pod: b.0, zone: b.1 }, "ignore value.pod")
 }
 
 test "an ignored field doesn't matter when it orders the items, and the others do" {
-  holder = each(Holder.all)
-  expected = without_pods(holder, (1, 7), (2, 8))
-  expect without_pods(holder, (2, 7), (1, 8)) == expected
-  expect without_pods(holder, (1, 9), (2, 8)) != expected
-  expect without_pods(holder, (1, 7), (2, 9)) != expected
+  container = each(entered)
+  expected = without_pods(container, (1, 7), (2, 8))
+  expect without_pods(container, (2, 7), (1, 8)) == expected
+  expect without_pods(container, (1, 9), (2, 8)) != expected
+  expect without_pods(container, (1, 7), (2, 9)) != expected
 }
 
 test "items that look alike still count one by one" {
   item = texts("r", ["zone", "n7"])
   expect without_pods(:set, (1, 7), (2, 7)) == holding(pieces("s", [item, item]))
-  expect without_pods(each(Holder.sorted_set, :heap), (1, 7), (2, 7))
+  expect without_pods(each(Container.sorted_set, :heap), (1, 7), (2, 7))
     == holding(pieces("l", [item, item]))
 }
 
 test "a SortedSet that keeps its own order loses it if a part of its items is ignored" {
   expected = holding(pieces("l", [texts("r", ["1", "n80"]), texts("r", ["1", "n443"])]))
-  expect held(:sorted_set, "ignore value.0", (each(1, 3), 80), (2, 443)) == expected
+  expect held(:sorted_set, (each(1, 3), 80), (2, 443), "ignore value.0") == expected
 
   day = time.Date { year: 2027, month: 1, day: 7 }
   other = time.Date { year: 2026, month: 2, day: 7 }
-  expect held(:sorted_set, "ignore value.year", day, other)
-    == held(:sorted_set, "ignore value.year", day, time.Date { ..other, year: 2028 })
+  expect held(:sorted_set, day, other, "ignore value.year")
+    == held(:sorted_set, day, time.Date { ..other, year: 2028 }, "ignore value.year")
 }
 
 test "a SortedSet that no rule reaches keeps its own order" {
