@@ -1,14 +1,14 @@
 // Each row of the format in README.md, byte for byte. The expected bytes are built from that table,
 // and share no code with the package. If a test here has to change, so do users' fingerprints.
+// The rows for a Heap and a SortedSet are in item_order.tests.
 import addr
 import fingerprint { Fingerprinted }
 import idmap
 import net
-import sorted
 import system
 import time
 import uuid
-import ./helpers { bytes_of, deque_of, holding, holding_case, piece, pieces, texts }
+import ./helpers { bytes_of, deque_of, holding, holding_case, piece, pieces, sorted_map_of, texts }
 
 // Each of these would be changed by trimming, folding case, normalizing, escaping or cutting short.
 const awkward_texts: List<Text> = [
@@ -153,6 +153,11 @@ expect bytes_of(Map<Text, Int>.of_pairs([("aa", 1), ("c", 3), ("b", 2)])) == hol
   texts("l", ["taa", "n1"]),
 ]))
 
+test "a SortedMap is a Map" {
+  ports = sorted_map_of(Map<Int, Bool>.of_pairs([(80, true)]))
+  expect bytes_of(ports) == holding(pieces("k", [texts("l", ["n80", "b1"])]))
+}
+
 data Disk { size: Int, mount_point: Text, mount: Text, owner: Text?, used: F64 }
 
 Disk is Fingerprinted {
@@ -211,15 +216,6 @@ test "a type with public fields is those, even if it has a text form" {
   expect bytes_of(addr.Addr.v6(1, 2)) == holding_case("v6", ["0", "n1", "1", "n2"])
 }
 
-test "a SortedSet and a Heap are lists, and a SortedMap is a Map" {
-  expect bytes_of(sorted.SortedSet.of([443, 80])) == holding(texts("l", ["n80", "n443"]))
-  expect bytes_of(Heap.of([80, 443, 80].list(), (a, b) => a < b))
-    == holding(texts("l", ["n443", "n80", "n80"]))
-  var ports = sorted.SortedMap<Int, Bool>.new()
-  _ = ports.put(80, true)
-  expect bytes_of(ports) == holding(pieces("k", [texts("l", ["n80", "b1"])]))
-}
-
 fn holding_id_map(entries: [(Int, Int, Text)]) -> List<u8> {
   pairs = entries.map(((slot, reuses, value)) => {
     pieces("r", ["0", texts("r", ["0", "n{slot}", "1", "n{reuses}"]), "1", "t{value}".bytes])
@@ -238,53 +234,4 @@ test "an IdMap is its ids and values in order of id, and an empty list" {
   expect bytes_of(map) == holding_id_map(entries[1..])
   _ = map.add("new")
   expect bytes_of(map) == holding_id_map(entries[1..] + [(0, 1, "new")])
-}
-
-type Port = Int where 0 <= it <= 65_535
-type Pid = distinct Int
-
-fn timestamp(text: Str) -> time.Timestamp { time.Timestamp.read(text) else panic("it's valid") }
-
-// Whether a Heap of the two values is hashed as a list of them in order of their bytes, whichever
-// comes first.
-fn is_sorted_in_a_heap<T: Fingerprinted + Copy + Owned>(a: T, b: T) -> Bool {
-  orders: List<List<T>> = [[a, b], [b, a]]
-  expected = holding(pieces("l", orders[0].map(item => item.encoded().bytes).sorted()))
-  orders.all(items => bytes_of(Heap.of(items, (_, _) => false)) == expected)
-}
-
-test "a Heap is sorted by its items' bytes, whatever their type" {
-  expect is_sorted_in_a_heap<Text>("a", "b") and is_sorted_in_a_heap<Char>('a', 'b')
-  expect is_sorted_in_a_heap(1, 2) and is_sorted_in_a_heap(1.0, 2.0)
-  expect is_sorted_in_a_heap(true, false) and is_sorted_in_a_heap(1s, 2s)
-  expect is_sorted_in_a_heap(Moment.epoch(), Moment.epoch() + 1s)
-  expect is_sorted_in_a_heap<Usd>(1, 2) and is_sorted_in_a_heap<Port>(1, 2)
-  expect is_sorted_in_a_heap(Pid(1), Pid(2)) and is_sorted_in_a_heap(Box.of(1), Box.of(2))
-  expect is_sorted_in_a_heap<(Port, Text)>((1, "a"), (2, "b"))
-  expect is_sorted_in_a_heap<Port?>(1, none)
-  expect is_sorted_in_a_heap<List<Port>>([1], [2]) and is_sorted_in_a_heap<[Port; 1]>([1], [2])
-  expect is_sorted_in_a_heap(Set.of([1]), Set.of([2]))
-  expect is_sorted_in_a_heap(deque_of([1]), deque_of([2]))
-  expect is_sorted_in_a_heap(Map.of_pairs([(1, 1)]), Map.of_pairs([(2, 2)]))
-  expect is_sorted_in_a_heap(sorted.SortedSet.of([1]), sorted.SortedSet.of([2]))
-  expect is_sorted_in_a_heap(addr.Addr.v4(1), addr.Addr.v4(2))
-  expect is_sorted_in_a_heap(timestamp("2026-01-09T00:00:00Z"), timestamp("2027-01-01T00:00:00Z"))
-}
-
-// Whether a SortedSet is hashed in its own order, if that isn't the order of its items' bytes.
-fn keeps_its_order<T: Fingerprinted + Key + Ordered + Copy + Owned>(item: T) -> Bool {
-  items: List<(Int, T)> = [(-2, item), (-1, item)]
-  bytes_of(sorted.SortedSet.of(items)) == bytes_of(items)
-}
-
-test "a SortedSet keeps its own order if it has no record from outside std" {
-  dates = [time.Date { year: 2026, month: 1, day: 9 }, time.Date { year: 2027, month: 1, day: 1 }]
-  expect bytes_of(sorted.SortedSet.of(dates)) == bytes_of(dates)
-  expect bytes_of(sorted.SortedSet<Port>.of([443, 80])) == holding(texts("l", ["n80", "n443"]))
-  expect keeps_its_order<Text>("a") and keeps_its_order<Char>('a') and keeps_its_order(true)
-  expect keeps_its_order(1s) and keeps_its_order(Moment.epoch())
-  expect keeps_its_order<Usd>(1) and keeps_its_order<Port>(1)
-  expect keeps_its_order(Pid(1)) and keeps_its_order(Box.of(1))
-  expect keeps_its_order<List<Port>>([1]) and keeps_its_order<[Port; 1]>([1])
-  expect keeps_its_order(timestamp("2026-01-09T00:00:00Z"))
 }

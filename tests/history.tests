@@ -1,36 +1,9 @@
 // A collection is hashed by what it holds, and not by the calls that got it there.
 import bitset
-import fingerprint { Fingerprinted }
 import idmap
 import random
 import sorted
-import ./helpers { bytes_of, key }
-
-data PortsClosed { ports: Heap<Int> }
-
-fn ports_closed(replies: [Int]) -> PortsClosed {
-  var ports = Heap<Int>()
-  for port in replies { ports.push(port, (a, b) => a < b) }
-  PortsClosed { ports }
-}
-
-test "an alert is grouped whatever order its Heap was filled in" {
-  expect fingerprint.of(ports_closed([22, 80, 443]), key)
-    == fingerprint.of(ports_closed([22, 443, 80]), key)
-}
-
-data SlowHosts { worst_first: Heap<Text>, latency: Map<Text, Int> }
-
-SlowHosts is Fingerprinted { latency as :volatile }
-
-fn slow_hosts(db1: Int, db2: Int) -> SlowHosts {
-  latency = Map<Text, Int>.of_pairs([("db1", db1), ("db2", db2)])
-  SlowHosts { worst_first: Heap.of(latency.keys(), (a, b) => latency[a] > latency[b]), latency }
-}
-
-test "an alert is grouped even if a volatile field orders its Heap" {
-  expect fingerprint.of(slow_hosts(900, 700), key) == fingerprint.of(slow_hosts(700, 900), key)
-}
+import ./helpers { bytes_of }
 
 fn still_failing(recovered: [Int]) -> idmap.IdMap<Text> {
   var checks = idmap.IdMap<Text>.new()

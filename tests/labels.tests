@@ -182,11 +182,6 @@ test "in a map of maps, labels are the outer map's, while a path goes through bo
   expect grouping.of(Zoned { zones }, key) == expected
 }
 
-test "a rule about a map's labels doesn't reorder a SortedSet in its values" {
-  ports = Map<Text, sorted.SortedSet<Int>>.of_pairs([("db1", sorted.SortedSet.of([443, 80]))])
-  expect bytes_under("ignore value[db2]", ports) == bytes_of(ports)
-}
-
 type Nested = distinct Map<Text, Nested>
 
 expect problem_with<Nested>("only value[a]") is none

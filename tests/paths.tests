@@ -1,8 +1,6 @@
 // What a grouping's path passes through, and where it has to stop.
 import fingerprint { Fingerprinted, Grouping, InvalidGrouping }
 import idmap
-import sorted
-import time
 import ./containers { Container, Distinct, NonEmpty, held }
 import ./helpers {
   bytes_of, bytes_under, holding, holding_case, key, piece, pieces, problem_with, texts,
@@ -55,22 +53,6 @@ test "items that look alike still count one by one" {
   expect without_pods(:set, (1, 7), (2, 7)) == holding(pieces("s", [item, item]))
   expect without_pods(each(Container.sorted_set, :heap), (1, 7), (2, 7))
     == holding(pieces("l", [item, item]))
-}
-
-test "a SortedSet that keeps its own order loses it if a part of its items is ignored" {
-  expected = holding(pieces("l", [texts("r", ["1", "n80"]), texts("r", ["1", "n443"])]))
-  expect held(:sorted_set, (each(1, 3), 80), (2, 443), "ignore value.0") == expected
-
-  day = time.Date { year: 2027, month: 1, day: 7 }
-  other = time.Date { year: 2026, month: 2, day: 7 }
-  expect held(:sorted_set, day, other, "ignore value.year")
-    == held(:sorted_set, day, time.Date { ..other, year: 2028 }, "ignore value.year")
-}
-
-test "a SortedSet that no rule reaches keeps its own order" {
-  ports = sorted.SortedSet.of([443, 80])
-  expect bytes_under("ignore value.1", (ports, 1))
-    == holding(pieces("r", ["0", texts("l", ["n80", "n443"])]))
 }
 
 test "a mistake shows even where an alert might hold nothing" {

@@ -2,7 +2,6 @@
 import addr
 import fingerprint { Fingerprinted }
 import net
-import sorted
 import system
 import time
 import uuid
@@ -230,10 +229,4 @@ test "two IP addresses have the same bytes only if they're equal" (a: addr.Addr,
 
 test "two dates have the same bytes only if they're equal" (a: time.Date, b: time.Date) {
   expect (bytes_of(a) == bytes_of(b)) == (a == b)
-}
-
-test "a SortedSet goes by its items" {
-  var ports = sorted.SortedSet<Int>.new()
-  for port in [443, 80] { _ = ports.add(port) }
-  expect bytes_of(ports) == bytes_of([80, 443])
 }
