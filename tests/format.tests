@@ -1,6 +1,6 @@
 // Each row of the format in README.md, byte for byte. The expected bytes are built from that table,
 // and share no code with the package. If a test here has to change, so do users' fingerprints.
-// The rows for a Heap and a SortedSet are in item_order.tests.
+// Heaps and SortedSets are in item_order.tests, and types that hide a field in hidden.tests.
 import addr
 import fingerprint { Fingerprinted }
 import idmap
@@ -11,7 +11,7 @@ import uuid
 import ./helpers { bytes_of, deque_of, holding, holding_case, piece, pieces, sorted_map_of, texts }
 
 // Each of these would be changed by trimming, folding case, normalizing, escaping or cutting short.
-const awkward_texts: List<Text> = [
+pub const awkward_texts: List<Text> = [
   "",
   " a ",
   "a  b",
@@ -188,23 +188,6 @@ test "a variant is its case's name, and a record of what it holds" {
   expect bytes_of(Cause.timed_out("dns", 5)) == holding_case("timed_out", ["0", "tdns", "1", "n5"])
   expect bytes_of(Cause.killed(9, "ann"))
     == holding_case("killed", ["by_user", "tann", "signal", "n9"])
-}
-
-pub type Tag { name: Text }
-
-pub Tag is Shown, FromText {
-  fn text(self) -> Text { @name }
-  fn read(text: Str) -> Tag? { Tag { name: text } }
-}
-
-pub Tag is StandIn {
-  fn stand_in(self) -> (Text, Int) { (@name, 0) }
-  fn from_stand_in(take value: (Text, Int)) -> Tag? { Tag { name: value.0 } }
-}
-
-test "a type that hides its fields is its text, even if it has a stand-in too" {
-  name = each(awkward_texts)
-  expect bytes_of(Tag { name }) == holding("t{name}")
 }
 
 // These would also notice if a new version of std renamed the types' fields or cases.

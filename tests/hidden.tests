@@ -1,7 +1,56 @@
-// Records with public fields that the package can't tell from a type that hides its fields, and how
-// README.md says to make those count. The fingerprints were given by the owner.
+// Types that hide a field from the package, and how README.md says to make their fields count. The
+// fingerprints were given by the owner.
 import fingerprint { Fingerprinted, Grouping }
-import ./helpers { key }
+import ./format { awkward_texts }
+import ./helpers { bytes_of, holding, key }
+
+// A private field.
+
+pub type Ticket { number: Int }
+
+pub Ticket is Shown, FromText {
+  fn text(self) -> Text { "OPS-{@number}" }
+  fn read(text: Str) -> Ticket? {
+    Ticket { number: try (try text.strip_prefix("OPS-")).to_int() }
+  }
+}
+
+test "a type that hides its fields goes by its text" {
+  expect bytes_of(Ticket { number: 12 }) == bytes_of("OPS-12")
+}
+
+pub type LentTicket { number: Int }
+data Numbered { number: Int }
+
+pub LentTicket is Fingerprinted { may read }
+
+pub LentTicket is Shown, FromText {
+  fn text(self) -> Text { "OPS-{@number}" }
+  fn read(_text: Str) -> LentTicket? { none }
+}
+
+test "once it lends its fields, it goes by those" {
+  expect bytes_of(LentTicket { number: 12 }) == bytes_of(Numbered { number: 12 })
+}
+
+pub type Tag { name: Text }
+
+pub Tag is Shown, FromText {
+  fn text(self) -> Text { @name }
+  fn read(text: Str) -> Tag? { Tag { name: text } }
+}
+
+pub Tag is StandIn {
+  fn stand_in(self) -> (Text, Int) { (@name, 0) }
+  fn from_stand_in(take value: (Text, Int)) -> Tag? { Tag { name: value.0 } }
+}
+
+test "a type that hides its fields is its text, even if it has a stand-in too" {
+  name = each(awkward_texts)
+  expect bytes_of(Tag { name }) == holding("t{name}")
+}
+
+// A field that's skipped for another trait.
 
 // Stands for another library's trait.
 trait Searchable reads {}
@@ -37,6 +86,8 @@ test "a line for this package makes all of its fields count" {
   grouping = Grouping<Down<LinedTarget>>.read("ignore target.port")
   expect alerts.all(alert => grouping.of(alert, key) == 0x81a08798af68c73c)
 }
+
+// A secret field.
 
 data Login { user: Text = "ann", port: Int, token: secret u64 }
 data LinedLogin { user: Text = "ann", port: Int, token: secret u64 }

@@ -136,28 +136,28 @@ test "a path through a type that's only ever itself comes to an end" {
   expect problem_with<Tree>("ignore value[name]") == :no_labels
 }
 
-pub type Lent { pod: u8, zone: u8 }
-pub type Printed { pod: u8 }
-pub type Hidden { pod: u8 }
-pub data Custom { pod: u8, zone: u8 }
+pub type LentProbe { pod: u8, zone: u8 }
+pub type PrintedProbe { pod: u8 }
+pub type SavedProbe { pod: u8 }
+pub data CustomProbe { pod: u8, zone: u8 }
 
-pub Lent is Fingerprinted { may read }
+pub LentProbe is Fingerprinted { may read }
 
-pub Printed is Shown, FromText {
+pub PrintedProbe is Shown, FromText {
   fn text(self) -> Text { "{@pod}" }
-  fn read(_text: Str) -> Printed? { none }
+  fn read(_text: Str) -> PrintedProbe? { none }
 }
 
-pub Hidden is StandIn {
+pub SavedProbe is StandIn {
   fn stand_in(self) -> Probe { Probe { pod: @pod, zone: 0 } }
-  fn from_stand_in(take probe: Probe) -> Hidden? { Hidden { pod: probe.pod } }
+  fn from_stand_in(take probe: Probe) -> SavedProbe? { SavedProbe { pod: probe.pod } }
 }
 
-pub Custom is Fingerprinted {
+pub CustomProbe is Fingerprinted {
   fn encoded(self) -> fingerprint.Encoded { Fingerprinted.encoded(Probe { pod: @pod, zone: 0 }) }
 }
 
-expect bytes_under("ignore value.pod", Lent { pod: 1, zone: 2 })
+expect bytes_under("ignore value.pod", LentProbe { pod: 1, zone: 2 })
   == bytes_of(Marked { pod: 1, zone: 2 })
 
 fn is_only_ignored_whole<T: Fingerprinted + Copy>(value: T) -> Bool {
@@ -167,13 +167,13 @@ fn is_only_ignored_whole<T: Fingerprinted + Copy>(value: T) -> Bool {
 }
 
 test "a type that's hashed by its text, its stand-in or its own encoding can't be entered" {
-  expect is_only_ignored_whole(Printed { pod: 1 })
-  expect is_only_ignored_whole(Hidden { pod: 1 })
-  expect is_only_ignored_whole(Custom { pod: 1, zone: 2 })
+  expect is_only_ignored_whole(PrintedProbe { pod: 1 })
+  expect is_only_ignored_whole(SavedProbe { pod: 1 })
+  expect is_only_ignored_whole(CustomProbe { pod: 1, zone: 2 })
 }
 
 test "nor can an alert that gives its own encoding" {
-  alert = Custom { pod: 1, zone: 2 }
-  expect Grouping<Custom>.read("").hashed_bytes(alert) == fingerprint.hashed_bytes(alert)
-  expect Grouping<Custom>.read("ignore pod") fails InvalidGrouping { line: 1, .. }
+  alert = CustomProbe { pod: 1, zone: 2 }
+  expect Grouping<CustomProbe>.read("").hashed_bytes(alert) == fingerprint.hashed_bytes(alert)
+  expect Grouping<CustomProbe>.read("ignore pod") fails InvalidGrouping { line: 1, .. }
 }

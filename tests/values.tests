@@ -182,33 +182,6 @@ test "invalid ones are hashed alike, whatever they were made from" {
   expect bytes_of<Url>("https://example.com/{a}") == bytes_of<Url>("https://example.com/{b}")
 }
 
-pub type Ticket { number: Int }
-
-pub Ticket is Shown, FromText {
-  fn text(self) -> Text { "OPS-{@number}" }
-  fn read(text: Str) -> Ticket? {
-    Ticket { number: try (try text.strip_prefix("OPS-")).to_int() }
-  }
-}
-
-test "a type that hides its fields goes by its text" {
-  expect bytes_of(Ticket { number: 12 }) == bytes_of("OPS-12")
-}
-
-pub type LentTicket { number: Int }
-data Numbered { number: Int }
-
-pub LentTicket is Fingerprinted { may read }
-
-pub LentTicket is Shown, FromText {
-  fn text(self) -> Text { "OPS-{@number}" }
-  fn read(_text: Str) -> LentTicket? { none }
-}
-
-test "once it lends its fields, it goes by those" {
-  expect bytes_of(LentTicket { number: 12 }) == bytes_of(Numbered { number: 12 })
-}
-
 pub type Login { user: Text, source: Text }
 
 pub Login is Fingerprinted {
