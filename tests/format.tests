@@ -71,7 +71,7 @@ type Fine = Decimal(9)
 test "a Decimal is its digits, with no trailing zeros after a point" {
   expect bytes_of<Usd>(-1234.5) == holding("n-1234.5") and bytes_of<Usd>(-0.05) == holding("n-0.05")
   expect bytes_of<Usd>(100) == holding("n100") and bytes_of<Whole>(100) == holding("n100")
-  expect bytes_of<Usd>(0) == holding("n0")
+  expect bytes_of<Usd>(0) == holding("n0") and bytes_of<Fine>(1.5) == holding("n1.5")
   expect bytes_of<Fine>(123456789.000000001) == holding("n123456789.000000001")
 }
 
@@ -88,10 +88,13 @@ test "the smallest floats and the infinities keep their bits" {
 }
 
 expect bytes_of(0.0) == float(0) and bytes_of(-0.0) == float(0)
+expect bytes_of(1.0) == float(0x3ff0_0000_0000_0000)
+expect bytes_of(1.0 + F64.epsilon()) == float(0x3ff0_0000_0000_0001)
 expect bytes_of(F32(-0.1)) == float(0xbfb9_9999_a000_0000)
 
 test "every NaN has the same bits" {
-  bits: u64 = each(0x7ff8_0000_0000_0000, 0x7ff0_0000_0000_0001, 0xffff_ffff_ffff_ffff)
+  bits: u64 =
+    each(0x7ff8_0000_0000_0000, 0x7ff0_0000_0000_0001, 0xfff8_0000_0000_0001, 0xffff_ffff_ffff_ffff)
   expect bytes_of(F64.from_bits(bits)) == float(0x7ff8_0000_0000_0000)
 }
 

@@ -1,4 +1,6 @@
-// Which values of a field count as the same.
+// Which values of a field count as the same. These compare values with each other, and so don't
+// rely on the format. What format.tests shows byte for byte isn't repeated with fixed examples
+// here.
 import addr
 import fingerprint { Fingerprinted }
 import net
@@ -11,41 +13,8 @@ test "two integers have the same bytes only if they're equal" (a: i128, b: i128)
   expect (bytes_of(a) == bytes_of(b)) == (a == b)
 }
 
-test "an integer's width doesn't matter" (small: u8, signed: i8) {
-  expect [bytes_of(small), bytes_of(u16(small)), bytes_of(u32(small)), bytes_of(u64(small))].all(
-    bytes => bytes == bytes_of(Int(small))
-  )
-  expect [
-    bytes_of(signed),
-    bytes_of(i16(signed)),
-    bytes_of(i32(signed)),
-    bytes_of(i128(signed)),
-  ].all(bytes => bytes == bytes_of(Int(signed)))
-}
-
-expect bytes_of(u64.max_value()) != bytes_of(-1)
-
 test "two floats have the same bytes only if they're equal, or both NaN" (a: F64, b: F64) {
   expect (bytes_of(a) == bytes_of(b)) == (a == b or (a.is_nan() and b.is_nan()))
-}
-
-expect bytes_of(0.0) == bytes_of(-0.0)
-
-expect bytes_of(F64.from_bits(0x7ff8_0000_0000_0000))
-  == bytes_of(F64.from_bits(0xfff8_0000_0000_0001))
-
-expect bytes_of(1.0) != bytes_of(1.0 + F64.epsilon())
-expect bytes_of(F32(1.5)) == bytes_of(1.5)
-
-test "times differ by a microsecond" {
-  expect bytes_of(1s) == bytes_of(1000ms) and bytes_of(1s) != bytes_of(1s + 1us)
-  expect bytes_of(Moment.epoch()) != bytes_of(Moment.epoch() + 1us)
-  now = Clock.monotonic()
-  expect bytes_of(now) != bytes_of(now + 1us)
-}
-
-test "text is the same whether it's owned, borrowed or a Char" {
-  expect bytes_of<Text>("é") == bytes_of<Str>("é") and bytes_of<Text>("é") == bytes_of<Char>('é')
 }
 
 test "values of different sorts differ, however alike they look" {
@@ -62,7 +31,6 @@ test "values of different sorts differ, however alike they look" {
   expect Set.of(ones).size == ones.size
 }
 
-expect bytes_of(true) != bytes_of(false)
 expect bytes_of<Int?>(none) != bytes_of<Int?>(0)
 
 test "two lists of lists have the same bytes only if they're equal" (
@@ -73,18 +41,7 @@ test "two lists of lists have the same bytes only if they're equal" (
 }
 
 expect bytes_of(["ab", "c"]) != bytes_of(["a", "bc"])
-expect bytes_of([1, 2]) != bytes_of([2, 1])
 expect bytes_of<List<Text>>([]) != bytes_of<List<Text>>([""])
-
-test "a list, an array, a slice and a Deque of the same items are the same" {
-  list: List<Int> = [1, 2]
-  var deque = Deque<Int>()
-  deque.push_back(2)
-  deque.push_front(1)
-  expect [bytes_of<[Int; 2]>([1, 2]), bytes_of<[Int]>(list[..]), bytes_of(deque)].all(
-    bytes => bytes == bytes_of(list)
-  )
-}
 
 test "two Sets have the same bytes only if they have the same items" (a: List<u8>, b: List<u8>) {
   expect bytes_of(Set.of(a)) == bytes_of(Set.of(a.reversed()))
@@ -128,8 +85,6 @@ test "the order of a variant's cases doesn't matter" {
   expect bytes_of(Cause.exited(1)) == bytes_of(ReorderedCause.exited(1))
 }
 
-expect bytes_of((1, 2)) != bytes_of((2, 1))
-
 test "each level of an optional counts" {
   levels: List<(Text?)?> = [none, some(none), some(some(""))]
   expect Set.of(levels.map(level => bytes_of(level))).size == 3
@@ -156,23 +111,9 @@ test "two trees have the same bytes only if they're equal" (a: Check, b: Check) 
 }
 
 type Usd = Decimal(2)
-type Rate = Decimal(4)
-type Whole = Decimal(0)
-
-test "a Decimal goes by its value, whatever its number of places" {
-  expect bytes_of<Usd>(1.5) == bytes_of<Rate>(1.5)
-  expect bytes_of<Usd>(100) == bytes_of(100) and bytes_of<Whole>(100) == bytes_of(100)
-  expect bytes_of<Usd>(0) == bytes_of(0)
-}
 
 test "two Decimals have the same bytes only if they're equal" (a: Usd, b: Usd) {
   expect (bytes_of(a) == bytes_of(b)) == (a == b)
-}
-
-test "a Url, a Path and a Host go by their whole text" {
-  expect bytes_of<Url>("https://example.com/up?deep=1") == bytes_of("https://example.com/up?deep=1")
-  expect bytes_of<system.Path>("/var/log") == bytes_of("/var/log")
-  expect bytes_of<net.Host>("db1.example.com") == bytes_of("db1.example.com")
 }
 
 test "invalid ones are hashed alike, whatever they were made from" {
