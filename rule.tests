@@ -19,13 +19,13 @@ test "whitespace around words, brackets and commas is ignored" {
   expect parse("{s}ignore{s}a.b{s}") == parse("ignore a.b")
 }
 
-test "a label's name may have any other character, and is kept as it is" {
+test "a label's name may have punctuation, capitals or accents, and is kept as it is" {
   name: Text = each("app.kubernetes.io/name", "Pod", "#1", "e\u{301}", "a=b", "(a)", "only")
   expect parse("only m[{name}, {name}*]")
     == Rule { path: ["m"], action: :only_labels([:exactly(name), :starting_with(name)]) }
 }
 
-test "anything else isn't a rule" {
+test "a line that has none of the three forms isn't a rule" {
   line: Str = each(
     "drop cluster",
     "drop labels[pod]",

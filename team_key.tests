@@ -1,6 +1,6 @@
 const hex_key = "000102030405060708090a0b0c0d0e0f"
 
-test "it gives the example in the SipHash paper" {
+test "a key's hash gives the example in the SipHash paper" {
   message = List.filled_by(15, i => u8(i))
   expect TeamKey.from_hex(hex_key).hash(message) == 0xa129_ca61_49be_45e5
 }

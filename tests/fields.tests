@@ -8,7 +8,11 @@ test "private fields count if their type lends them" (job: u8, target: u8, attem
     == piece("backup") + texts("r", ["job", "n{job}", "target", "n{target}"])
 }
 
-test "so do those of a record inside an alert" (job: u8, target: u8, attempt: Int) {
+test "the private fields of a record inside an alert count if it lends them" (
+  job: u8,
+  target: u8,
+  attempt: Int,
+) {
   expect bytes_of(Backup.new(job, target, attempt))
     == holding(texts("r", ["job", "n{job}", "target", "n{target}"]))
 }

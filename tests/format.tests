@@ -125,7 +125,7 @@ test "a list, a slice and a Deque are their items in order" (items: List<u8>) {
   expect bytes_of(deque_of(items)) == expected
 }
 
-test "items aren't sorted, and repeated ones are kept" {
+test "a list's items aren't sorted, and repeated ones are kept" {
   items: [u8; 4] = [3, 1, 1, 2]
   expected = holding(texts("l", ["n3", "n1", "n1", "n2"]))
   expect bytes_of(items) == expected and bytes_of<[u8]>(items) == expected

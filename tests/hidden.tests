@@ -29,7 +29,7 @@ pub LentTicket is Shown, FromText {
   fn read(_text: Str) -> LentTicket? { none }
 }
 
-test "once it lends its fields, it goes by those" {
+test "a type that lends its private fields goes by those, and not by its text" {
   expect bytes_of(LentTicket { number: 12 }) == bytes_of(Numbered { number: 12 })
 }
 
@@ -80,7 +80,7 @@ test "a record that skips a field for another trait is hashed as its text" {
   expect fingerprint.of(Down { target: Target { port: each(80, 443) } }, key) == 0x03f3bf7af1128db1
 }
 
-test "a line for this package makes all of its fields count" {
+test "a line for this package makes a field count though another trait skips it" {
   alerts = [80, 443].map(port => Down { target: LinedTarget { port } })
   expect alerts.map(alert => fingerprint.of(alert, key)) == [0x6de0130c6702daea, 0xf0f34d3720ed4ec0]
   grouping = Grouping<Down<LinedTarget>>.read("ignore target.port")
@@ -111,7 +111,7 @@ test "a record with a secret field is hashed as its stand-in" {
   expect fingerprint.of(Denied { login }, key) == 0x32fe32c3fcc60688
 }
 
-test "skipping the secret makes its other fields count" (token: u64) {
+test "skipping a record's secret field makes its other fields count" (token: u64) {
   expect [22, 2222].map(port => fingerprint.of(Denied { login: LinedLogin { port, token } }, key))
     == [0x88211d0ea32f87e5, 0x38bf25da38de44aa]
 }

@@ -20,12 +20,12 @@ test "a label's name can't have a quotation mark or an invisible character" {
   expect Grouping<Crash>.read(line) fails InvalidGrouping { line: 1, .. }
 }
 
-test "reading fails at the line that has such a name" {
+test "reading fails at the line that has a quoted label" {
   text = "ignore cluster\nonly labels[team, \"service\"]"
   expect Grouping<Crash>.read(text) fails InvalidGrouping { line: 2, .. }
 }
 
-test "the message says which sort of character was found" {
+test "the message for a bad label says which sort of character it has" {
   expect refusal<Crash>("only labels['trace_*']")
     == `line 1: the label "'trace_*'" has a quotation mark`
   expect refusal<Crash>("only labels[a\u{1b}]").ends_with(" has a control character, U+001B")
@@ -34,7 +34,7 @@ test "the message says which sort of character was found" {
     .ends_with(" is empty, or has whitespace, a bracket or an inner *")
 }
 
-test "such characters may be in a comment, around a name as whitespace, or a byte order mark" {
+test "a comment may have quotes, a label tabs around it, and a text a byte order mark" {
   text: Str = each(
     "only labels[service, café, app.kubernetes.io/name]",
     "# the \"service\" label\nonly labels[service, café, app.kubernetes.io/name]",
@@ -76,14 +76,14 @@ fn every_char() -> List<Char> {
   List.filled_by(0x11_0000, code => u32(code)).filter_map(code => Char.of(code))
 }
 
-test "of all characters, only those, whitespace, a bracket or an inner * make a name bad" {
+test "only a quote, an unseen character, whitespace, a bracket or an inner * spoils a label" {
   for c in every_char() {
     is_allowed = not (misleads(c) or c.is_space() or c is '[' | ']' | '*')
     expect (bad_line<Crash>("only labels[a{c}b]") is none) == is_allowed
   }
 }
 
-test "each is refused anywhere in a name, and in any rule" {
+test "a quote or an unseen character is refused anywhere in a label, and in any rule" {
   head: Str = each("only labels", "ignore labels", "ignore annotations", "ignore ctx.labels")
   for c in every_char().filter(c => misleads(c) and not c.is_space()) {
     for name in ["{c}", "{c}a", "a{c}", "a{c}b", "{c}*", "a{c}*", "a*{c}", " {c} "] {

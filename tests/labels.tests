@@ -97,7 +97,7 @@ test "a volatile map's labels can be ignored again" (alert: Annotated) {
   expect grouping.of(alert, key) == fingerprint.of(alert, key)
 }
 
-test "but they can't be brought back" {
+test "`only` can't bring back a volatile map's labels" {
   expect Grouping<Annotated>.read(
     each("only annotations[runbook]", "only last.labels[pod]")
   ) fails InvalidGrouping { line: 1, problem: :only_in_volatile }
@@ -127,7 +127,7 @@ test "a map has labels only if its keys are texts" {
   expect problem_with<Probe>(rule) == :no_labels
 }
 
-test "the map may be sorted, and its keys may be borrowed or wrapped" {
+test "a map with labels may be sorted, and its keys may be borrowed or wrapped" {
   rule: Str = each("ignore value[pod]", "only value[zone]")
   expected = bytes_of(Map<Text, Int>.of_pairs([("zone", 2)]))
   map = Map<Text, Int>.of_pairs([("pod", 1), ("zone", 2)])

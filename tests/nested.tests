@@ -49,14 +49,14 @@ test "a held record's volatile fields don't matter" (first: u8, second: u8) {
   }
 }
 
-test "neither matters when it changes which record is less" {
+test "volatile fields and declared order don't matter, even if they order held records" {
   container = each(Container.all)
   later = Probe { ..east, attempt: 3 }
   expect held(container, later, west) == held(container, east, west)
   expect held(container, later, west) == held(container, later.reordered(), west.reordered())
 }
 
-test "a held record's other fields do matter" {
+test "a held record's fields matter if they aren't volatile" {
   container = each(Container.all)
   expect held(container, Probe { ..east, region: 3 }, west) != held(container, east, west)
   expect held(container, east, Probe { ..west, port: 3 }) != held(container, east, west)

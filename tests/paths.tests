@@ -48,7 +48,7 @@ test "an ignored field doesn't matter when it orders the items, and the others d
   expect without_pods(container, (1, 7), (2, 9)) != expected
 }
 
-test "items that look alike still count one by one" {
+test "items that look alike under a grouping still count one by one" {
   item = texts("r", ["zone", "n7"])
   expect without_pods(:set, (1, 7), (2, 7)) == holding(pieces("s", [item, item]))
   expect without_pods(each(Container.sorted_set, :heap), (1, 7), (2, 7))
@@ -172,7 +172,7 @@ test "a type that's hashed by its text, its stand-in or its own encoding can't b
   expect is_only_ignored_whole(CustomProbe { pod: 1, zone: 2 })
 }
 
-test "nor can an alert that gives its own encoding" {
+test "a path can't enter an alert that gives its own encoding" {
   alert = CustomProbe { pod: 1, zone: 2 }
   expect Grouping<CustomProbe>.read("").hashed_bytes(alert) == fingerprint.hashed_bytes(alert)
   expect Grouping<CustomProbe>.read("ignore pod") fails InvalidGrouping { line: 1, .. }

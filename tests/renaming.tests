@@ -135,7 +135,7 @@ test "a path with a new name is refused, and the message gives the name to use" 
     == "line 1: a path goes by former names, so write disk in place of local"
 }
 
-test "a new name is found anywhere in a path, and other mistakes are as they were" {
+test "a new name is found anywhere in a path, and told apart from other mistakes" {
   expect problem_with<Cause>("ignore value.nfs.0.folder") == :renamed("folder", "mount")
   expect problem_with<Cause>("ignore value.local") == :renamed("local", "disk")
   expect problem_with<List<Ends<Labels>?>>("only value.far[a]") == :renamed("far", "1")

@@ -21,12 +21,12 @@ Hooked is Fingerprinted {
   fired_at as :volatile
 }
 
-test "so can those of a map that couldn't be hashed" {
+test "a skipped map's labels can be ignored, even if it couldn't be hashed" {
   alert = Hooked { hooks: Map(), fired_at: 1 }
   expect bytes_under("ignore value.hooks[retry]", alert) == bytes_of(alert)
 }
 
-test "an `only`, a bad name and labels of what's known to have none are still refused" {
+test "an `only` or a bad label in a skipped field is refused, as are labels of a non-map" {
   (line, problem): (Str, fingerprint.Problem) = each(
     ("only annotations[runbook]", :only_in_volatile),
     ("only ctx.labels[pod]", :only_in_volatile),

@@ -116,7 +116,7 @@ test "two Decimals have the same bytes only if they're equal" (a: Usd, b: Usd) {
   expect (bytes_of(a) == bytes_of(b)) == (a == b)
 }
 
-test "invalid ones are hashed alike, whatever they were made from" {
+test "invalid Paths, Hosts and Urls are hashed alike, whatever they were made from" {
   (a, b): (Text, Text) = ("a/../b", "c/../d")
   expect bytes_of<system.Path>("/mnt/{a}") == bytes_of<system.Path>("/mnt/{b}")
   expect bytes_of<net.Host>("{a}.example.com") == bytes_of<net.Host>("{b}.example.com")
