@@ -195,8 +195,8 @@ The package has two halves. One reads an alert's fields and the values inside th
 - The bytes of a Char, Url, Path, Host, Decimal or F32, and of a type that's hashed as its text. Which records hide a field, and that a line makes their fields count.
 - That fingerprints stay the same. Each row of the format below is compared byte for byte, and some whole fingerprints with ones that were worked out separately.
 - Reading a key, and that the fingerprint is SipHash-2-4 of the bytes.
-- That the build stops if a variant's case is marked volatile, if a former name is malformed, if two fields or cases would be hashed under one name, or if private fields are used without `may read` (test/importer.sh).
-- That the advice on generic alerts, taken from this page, keeps wrappers and arguments apart (test/importer.sh), and that a shared alert keeps its marks with one copy of this package (test/shared_alerts.sh).
+- That the build stops if a variant's case is marked volatile, if a former name is malformed, if two fields or cases would be hashed under one name, or if private fields are used without `may read` (test/wrong_marks.sh, test/hidden_fields.sh).
+- That the advice on generic alerts, taken from this page, keeps wrappers and arguments apart (test/generic_alerts.sh), and that a shared alert keeps its marks with one copy of this package (test/shared_alerts.sh).
 
 No rule relies on a check at run time. Nothing checks what your own code puts in an alert. If you sort a List by a volatile field, that field can change the fingerprint. So it can if you copy it into a type's text, its stand-in or its own `encoded`.
 
