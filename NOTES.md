@@ -19,13 +19,12 @@ These are about what the package can see. So they need a program to have one cop
 
 ## Other rules
 About values:
-- Adding or removing a volatile field keeps a type's fingerprints. Adding or removing any other field changes them, even if it's optional and absent. So does making a field optional.
+- Adding or removing a volatile field keeps a type's fingerprints.
 - Two fields of a record, or two cases of a variant, may swap names by giving their former ones.
 - Two items of a set count as two, even if they differ only in volatile fields. If a change to a volatile field makes two items or two keys equal, the collection loses one, and its fingerprint changes.
 - Text is compared byte for byte, with no change of case and no Unicode normalization.
 - A Path goes by its `display()`.
 - A Heap goes by its items, and not by the function that orders them.
-- An IdMap's ids count, so a value that's removed and added again changes the fingerprint.
 - A date, an IP address and a UUID go by their fields, though they have a text form.
 - A library's stand-in may show how a value was reached. Two `math.ExactSum`s with the same total can have different fingerprints, so put the sum's `value()` in an alert.
 

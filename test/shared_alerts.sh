@@ -6,7 +6,7 @@ set -eu
 package=$PWD
 top=$(mktemp -d)
 trap 'rm -rf "$top"' EXIT
-name=$(sed -n 's/^Add it to your program with `stet add DIR \([^`]*\)`.*/\1/p' README.md)
+name=$(sed -n 's/^To keep to one copy, add it under exactly the name `\([^`]*\)`.*/\1/p' README.md)
 
 run() { stet "$@" >"$top/log" 2>&1 || { cat "$top/log"; exit 1; }; }
 
